@@ -1,0 +1,55 @@
+// Networks of wires, switches and identical bulbs around one generator.
+
+// The generator's two terminals are the first two nodes of every circuit.
+pub const plus = 0
+pub const minus = 1
+
+// Switches are counted from 0.
+pub type Kind = wire | bulb | switch(Size)
+
+pub data Part { from: Size, to: Size, kind: Kind }
+
+// A setting is a number with one bit for each switch, which is 1 if that switch is closed.
+pub type Setting = Size
+
+// The most switches whose settings can be counted in a Setting.
+pub type SwitchCount = Int where 0 <= it <= 55
+
+pub data Circuit { node_count: Size, switch_count: SwitchCount, parts: List<Part> }
+  where node_count >= 2,
+    every part in parts { part.from < node_count and part.to < node_count },
+    every part in parts {
+      if part.kind is :switch(number) { number < switch_count }
+    }
+
+// How a part behaves once the switches are set.
+pub type Role = conductor | resistor | gap
+
+pub fn is_closed(setting: Setting, number: Size) -> Bool {
+  number < 56 and ((setting >> number) & 1) == 1
+}
+
+pub fn Part.role(self, setting: Setting) -> Role {
+  match @kind {
+    :wire => :conductor
+    :bulb => :resistor
+    :switch(number) => if is_closed(setting, number) { :conductor } else { :gap }
+  }
+}
+
+// Returns the end that isn't `node`, or none if the part doesn't touch it.
+pub fn Part.other_end(self, node: Size) -> Size? {
+  if @from == node { @to } else if @to == node { @from } else { none }
+}
+
+pub fn Circuit.setting_count(self) -> Size { 1 << @switch_count }
+
+// Returns the bulbs' positions in `parts`. Other modules refer to a bulb by that position.
+pub fn Circuit.bulbs(self) -> List<Size> {
+  var found = List<Size>()
+  for at, part in @parts {
+    if part.kind is :bulb { found.push(at) }
+  }
+
+  found
+}
