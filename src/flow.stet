@@ -1,5 +1,6 @@
 // Voltages and currents, and the laws that they have to obey.
 import ./circuit { Circuit, Part, Role, Setting, minus, plus }
+import ./fraction { Fraction }
 
 // All the numbers are numerators over one denominator, `drive()`, so they're exact fractions. The
 // generator gives one unit of voltage, and a bulb has one unit of resistance.
@@ -13,6 +14,16 @@ pub fn Flow.drive(self) -> Int { @volts[plus] - @volts[minus] }
 
 // In a short circuit, current goes round with no voltage to drive it.
 pub fn Flow.is_short(self) -> Bool { @volts[plus] == @volts[minus] }
+
+// Returns the size of a part's current, where one bulb alone on the generator would carry 1.
+pub fn Flow.current(self, part: Size) -> Fraction {
+  require @drive() > 0, part < @currents.size
+  claim result.top * @drive() == @currents[part].abs() * result.bottom
+
+  Fraction(@currents[part].abs(), @drive())
+}
+
+pub fn Flow.carries(self, part: Size) -> Bool { @currents[part] != 0 }
 
 // Wires are ideal, bulbs follow Ohm's law, and nothing crosses an open switch.
 pub spec fn part_obeys(role: Role, drop: Int, current: Int) -> Bool {

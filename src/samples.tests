@@ -16,3 +16,25 @@ pub fn circuit_of(parts: [Part]) -> Circuit {
 
 // Two bulbs in series, with a switch across the second.
 pub fn bypass() -> Circuit { circuit_of([bulb(0, 2), bulb(2, 1), switch(0, 2, 1)]) }
+
+// A Wheatstone bridge, whose last bulb lies across the middle.
+pub fn bridge() -> List<Part> { [bulb(0, 2), bulb(2, 1), bulb(0, 3), bulb(3, 1), bulb(2, 3)] }
+
+// For generated tests. With few nodes, parts often meet, double up and loop back on themselves.
+pub type Node = Int where 0 <= it <= 6
+pub data AnyPart { from: Node, to: Node, kind: AnyKind }
+pub type AnyKind = wire | bulb | switch
+
+// Uses the first 14 parts, since the work doubles with each switch.
+pub fn any_circuit(sketch: [AnyPart]) -> Circuit {
+  var parts = List<Part>()
+  for part in sketch.first_items(14) {
+    parts.push(match part.kind {
+      :wire => wire(part.from, part.to)
+      :bulb => bulb(part.from, part.to)
+      :switch => switch(parts.count(other => other.kind is :switch(_)), part.from, part.to)
+    })
+  }
+
+  circuit_of(parts)
+}
