@@ -1,0 +1,92 @@
+// A circuit that's been solved for every setting, and the goals that exactly one setting meets.
+import ./circuit { Circuit, Setting }
+import ./flow { Flow, is_solution }
+import ./solver
+
+pub type Survey { pub readonly circuit: Circuit, pub readonly flows: List<Flow> }
+  claim @flows.size == @circuit.setting_count()
+  claim every setting in 0..@flows.size { is_solution(@circuit, setting, @flows[setting]) }
+
+pub fn Survey.new(circuit: Circuit) -> Survey {
+  claim result.circuit == circuit
+
+  var flows = List<Flow>()
+  for setting in 0..circuit.setting_count() {
+    invariant flows.size == setting
+    invariant every done in 0..setting { is_solution(circuit, done, flows[done]) }
+
+    flows.push(solver.solve(circuit, setting))
+  }
+
+  Survey { circuit, flows }
+}
+
+// Says for each of a circuit's parts whether it's a glowing bulb.
+pub type Lights = List<Bool>
+
+// A bulb is dark only when its current is exactly zero.
+pub spec fn shows(circuit: Circuit, flow: Flow, lights: [Bool]) -> Bool {
+  lights.size == circuit.parts.size
+    and flow.currents.size == circuit.parts.size
+    and every at in 0..lights.size {
+      lights[at] == (circuit.parts[at].kind is :bulb and flow.currents[at] != 0)
+    }
+}
+
+pub fn Survey.lights(self, setting: Setting) -> Lights {
+  require setting < @flows.size
+  claim shows(@circuit, @flows[setting], result)
+
+  flow = @flows[setting]
+  List.filled_by(@circuit.parts.size, at => @circuit.parts[at].kind is :bulb and flow.carries(at))
+}
+
+pub type Puzzle {
+  pub readonly survey: Survey,
+  pub readonly goal: Lights,
+  pub readonly answer: Setting,
+}
+  claim @answer < @survey.flows.size
+  // The answer never shorts the generator.
+  claim @survey.flows[@answer].volts[0] > @survey.flows[@answer].volts[1]
+  // The answer meets the goal, and no other setting does, not even one that shorts the generator.
+  claim every setting in 0..@survey.flows.size {
+    shows(@survey.circuit, @survey.flows[setting], @goal) == (setting == @answer)
+  }
+
+// Makes a puzzle that asks for the bulbs that `answer` lights. Returns none if that setting shorts
+// the generator, or if another one lights the same bulbs.
+pub fn Puzzle.with_answer(survey: Survey, answer: Setting) -> Puzzle? {
+  require answer < survey.flows.size
+  claim if result is some(puzzle) { puzzle.survey == survey and puzzle.answer == answer }
+
+  if survey.flows[answer].is_short() { return none }
+  goal = survey.lights(answer)
+  for other in 0..survey.flows.size {
+    invariant every done in 0..other {
+      shows(survey.circuit, survey.flows[done], goal) == (done == answer)
+    }
+
+    if other != answer and survey.lights(other) == goal { return none }
+  }
+
+  Puzzle { survey, goal, answer }
+}
+
+pub fn Puzzle.circuit(self) -> read Circuit { @survey.circuit }
+
+pub fn Puzzle.flow(self) -> read Flow { @survey.flows[@answer] }
+
+pub fn Puzzle.glowing_bulbs(self) -> List<Size> { @circuit().bulbs().filter(bulb => @goal[bulb]) }
+
+pub fn Puzzle.dark_bulbs(self) -> List<Size> { @circuit().bulbs().filter(bulb => not @goal[bulb]) }
+
+// Returns the place of a bulb by brightness, from 1. Equally bright bulbs share a place, and the
+// next ones skip as many places, as in a race.
+pub fn Puzzle.rank(self, bulb: Size) -> Int {
+  currents = @flow().currents
+  1 + @circuit().bulbs().count(other => currents[other].abs() > currents[bulb].abs())
+}
+
+// Returns all the bulbs, the brightest first.
+pub fn Puzzle.ranking(self) -> List<Size> { @circuit().bulbs().sorted_by(bulb => @rank(bulb)) }
