@@ -1,0 +1,184 @@
+// Proofs that the circuit laws leave no choice. The solver finds one flow that obeys them, and
+// these show that every other agrees with it, so what's claimed of a puzzle is true of the circuit
+// itself.
+import ./circuit { Circuit, Part, Setting, minus, plus }
+import ./flow { Flow, is_solution, leaving, obeys_laws, outflow }
+import ./puzzle { Puzzle, shows }
+
+// However a pupil works out the currents, the goal is met by the answer and by nothing else.
+pub proof fn only_the_answer_works(puzzle: Puzzle, setting: Setting, flow: Flow) {
+  require setting < puzzle.survey.circuit.setting_count()
+  require obeys_laws(puzzle.survey.circuit, setting, flow), drive(flow) > 0
+  claim shows(puzzle.survey.circuit, flow, puzzle.goal) == (setting == puzzle.answer)
+
+  circuit = puzzle.survey.circuit
+  solved = puzzle.survey.flows[setting]
+  prove is_solution(circuit, setting, solved)
+  reciprocity(circuit, setting, solved, flow)
+  prove drive(solved) > 0
+  currents_are_unique(circuit, setting, solved, flow)
+  prove every at in 0..circuit.parts.size {
+    if circuit.parts[at].kind is :bulb { (solved.currents[at] == 0) == (flow.currents[at] == 0) }
+  }
+
+  prove shows(circuit, flow, puzzle.goal) == shows(circuit, solved, puzzle.goal)
+}
+
+// With the switches set as in the answer, no current can go round without a voltage to drive it.
+pub proof fn the_answer_is_safe(puzzle: Puzzle, flow: Flow) {
+  require obeys_laws(puzzle.survey.circuit, puzzle.answer, flow), drive(flow) == 0
+  claim flow.supply == 0
+
+  reciprocity(puzzle.survey.circuit, puzzle.answer, puzzle.survey.flows[puzzle.answer], flow)
+}
+
+// Two lawful flows give each bulb the same current, as a fraction of their drives.
+pub proof fn currents_are_unique(circuit: Circuit, setting: Setting, a: Flow, b: Flow) {
+  require obeys_laws(circuit, setting, a), obeys_laws(circuit, setting, b)
+  claim every at in 0..circuit.parts.size {
+    if circuit.parts[at].kind is :bulb { a.currents[at] * drive(b) == b.currents[at] * drive(a) }
+  }
+
+  // The squares of the differences add up to nothing, so each of them is nothing.
+  power_balance(circuit, setting, a, a)
+  power_balance(circuit, setting, a, b)
+  power_balance(circuit, setting, b, b)
+  reciprocity(circuit, setting, a, b)
+  expand_squares(circuit.parts, a.currents, b.currents, drive(b), drive(a), circuit.parts.size)
+  prove squares(circuit.parts, a.currents, b.currents, drive(b), drive(a), circuit.parts.size) == 0
+  zero_squares(circuit.parts, a.currents, b.currents, drive(b), drive(a), circuit.parts.size)
+}
+
+spec fn drive(flow: Flow) -> Int { flow.volts[plus] - flow.volts[minus] }
+
+// Two lawful flows find the same resistance between the terminals.
+proof fn reciprocity(circuit: Circuit, setting: Setting, a: Flow, b: Flow) {
+  require obeys_laws(circuit, setting, a), obeys_laws(circuit, setting, b)
+  claim drive(a) * b.supply == drive(b) * a.supply
+
+  power_balance(circuit, setting, a, b)
+  power_balance(circuit, setting, b, a)
+  products_commute(circuit.parts, a.currents, b.currents, circuit.parts.size)
+}
+
+// Tellegen's theorem. When a and b are one flow, it says that the bulbs use all the generator's
+// power.
+proof fn power_balance(circuit: Circuit, setting: Setting, a: Flow, b: Flow) {
+  require obeys_laws(circuit, setting, a), obeys_laws(circuit, setting, b)
+  claim products(circuit.parts, a.currents, b.currents, circuit.parts.size) == drive(a) * b.supply
+
+  only_bulbs_take_power(circuit, setting, a, b, circuit.parts.size)
+  only_terminals_give_power(circuit, setting, a, b, circuit.node_count)
+}
+
+// The sum of xs * ys over the bulbs among the first `count` parts.
+spec fn products(parts: [Part], xs: [Int], ys: [Int], count: Int) -> Int {
+  require 0 <= count <= parts.size, count <= xs.size, count <= ys.size
+
+  if count == 0 { return 0 }
+  last = count - 1
+  products(parts, xs, ys, last) + if parts[last].kind is :bulb { xs[last] * ys[last] } else { 0 }
+}
+
+proof fn products_commute(parts: [Part], xs: [Int], ys: [Int], count: Int) {
+  require 0 <= count <= parts.size, count <= xs.size, count <= ys.size
+  claim products(parts, xs, ys, count) == products(parts, ys, xs, count)
+
+  if count > 0 { products_commute(parts, xs, ys, count - 1) }
+}
+
+// The power that the first `nodes` nodes put into the first `count` parts.
+spec fn power(parts: [Part], volts: [Int], currents: [Int], count: Int, nodes: Int) -> Int {
+  require 0 <= count <= parts.size, count <= currents.size, 0 <= nodes <= volts.size
+
+  if nodes == 0 { return 0 }
+  last = nodes - 1
+  power(parts, volts, currents, count, last) + volts[last] * outflow(parts, currents, count, last)
+}
+
+// What one more part adds to `power`.
+proof fn power_step(parts: [Part], volts: [Int], currents: [Int], at: Int, nodes: Int) {
+  require 0 <= at < parts.size, at < currents.size, 0 <= nodes <= volts.size
+  claim power(parts, volts, currents, at + 1, nodes)
+    == power(parts, volts, currents, at, nodes)
+      + (if parts[at].from < nodes { volts[parts[at].from] * currents[at] } else { 0 })
+      - (if parts[at].to < nodes { volts[parts[at].to] * currents[at] } else { 0 })
+
+  if nodes > 0 { power_step(parts, volts, currents, at, nodes - 1) }
+}
+
+proof fn no_parts_no_power(parts: [Part], volts: [Int], currents: [Int], nodes: Int) {
+  require 0 <= nodes <= volts.size
+  claim power(parts, volts, currents, 0, nodes) == 0
+
+  if nodes > 0 { no_parts_no_power(parts, volts, currents, nodes - 1) }
+}
+
+proof fn only_bulbs_take_power(circuit: Circuit, setting: Setting, a: Flow, b: Flow, count: Int) {
+  require obeys_laws(circuit, setting, a), obeys_laws(circuit, setting, b)
+  require 0 <= count <= circuit.parts.size
+  claim power(circuit.parts, a.volts, b.currents, count, circuit.node_count)
+    == products(circuit.parts, a.currents, b.currents, count)
+
+  if count == 0 {
+    no_parts_no_power(circuit.parts, a.volts, b.currents, circuit.node_count)
+  } else {
+    only_bulbs_take_power(circuit, setting, a, b, count - 1)
+    power_step(circuit.parts, a.volts, b.currents, count - 1, circuit.node_count)
+  }
+}
+
+proof fn only_terminals_give_power(
+  circuit: Circuit,
+  setting: Setting,
+  a: Flow,
+  b: Flow,
+  nodes: Int,
+) {
+  require obeys_laws(circuit, setting, a), obeys_laws(circuit, setting, b)
+  require 2 <= nodes <= circuit.node_count
+  claim power(circuit.parts, a.volts, b.currents, circuit.parts.size, nodes) == drive(a) * b.supply
+
+  if nodes > 2 { only_terminals_give_power(circuit, setting, a, b, nodes - 1) }
+}
+
+// The sum of (xs * p - ys * q) squared, over the bulbs among the first `count` parts.
+spec fn squares(parts: [Part], xs: [Int], ys: [Int], p: Int, q: Int, count: Int) -> Int {
+  require 0 <= count <= parts.size, count <= xs.size, count <= ys.size
+  claim result >= 0
+
+  if count == 0 { return 0 }
+  last = count - 1
+  gap = xs[last] * p - ys[last] * q
+  squares(parts, xs, ys, p, q, last) + if parts[last].kind is :bulb { gap * gap } else { 0 }
+}
+
+proof fn expand_squares(parts: [Part], xs: [Int], ys: [Int], p: Int, q: Int, count: Int) {
+  require 0 <= count <= parts.size, count <= xs.size, count <= ys.size
+  claim squares(parts, xs, ys, p, q, count)
+    == p * p * products(parts, xs, xs, count)
+      - 2 * p * q * products(parts, xs, ys, count)
+      + q * q * products(parts, ys, ys, count)
+
+  if count > 0 { expand_squares(parts, xs, ys, p, q, count - 1) }
+}
+
+proof fn zero_squares(parts: [Part], xs: [Int], ys: [Int], p: Int, q: Int, count: Int) {
+  require 0 <= count <= parts.size, count <= xs.size, count <= ys.size
+  require squares(parts, xs, ys, p, q, count) == 0
+  claim every at in 0..count {
+    if parts[at].kind is :bulb { xs[at] * p == ys[at] * q }
+  }
+
+  if count > 0 {
+    last = count - 1
+    prove squares(parts, xs, ys, p, q, last) == 0
+    zero_squares(parts, xs, ys, p, q, last)
+    if parts[last].kind is :bulb { zero_square(xs[last] * p - ys[last] * q) }
+  }
+}
+
+proof fn zero_square(x: Int) {
+  require x * x == 0
+  claim x == 0
+}
