@@ -1,0 +1,38 @@
+import ./circuit { Part }
+import ./samples { bulb, circuit_of, switch, wire }
+
+fn survey_of(parts: [Part]) -> Survey { Survey(circuit_of(parts)) }
+
+test "every sheet has three different puzzles, and teaches both lessons" {
+  made = make_exercises(each(Difficulty.all), each(0..5))
+  expect made.size == 3
+  expect made.any(exercise => not ideas.bypasses(exercise.puzzle).is_empty())
+  expect made.any(exercise => not ideas.shared_paths(exercise.puzzle).is_empty())
+  expect Set.of(made.map(exercise => fingerprint(exercise.puzzle.survey))).size == 3
+  for exercise in made {
+    puzzle = exercise.puzzle
+    expect ideas.bypasses(puzzle).size + ideas.shared_paths(puzzle).size > 0
+    expect puzzle.circuit().bulbs().size == exercise.level.plan.bulbs
+    expect 0 < puzzle.answer < puzzle.circuit().setting_count() - 1
+  }
+}
+
+test "a seed repeats its puzzles, and another seed doesn't" {
+  expect make_exercises(:easy, 1) == make_exercises(:easy, 1)
+  expect make_exercises(:easy, 1) != make_exercises(:easy, 2)
+}
+
+test "dull circuits are turned down" {
+  lively = [bulb(0, 2), bulb(2, 1), switch(0, 2, 1)]
+  expect is_lively(survey_of(lively))
+  expect not is_lively(survey_of(lively + [bulb(2, 3)]))          // It never glows.
+  expect not is_lively(survey_of(lively + [bulb(2, 1)]))          // It copies another.
+  expect not is_lively(survey_of(lively + [switch(1, 0, 1)]))     // It only shorts the generator.
+  expect not is_lively(survey_of([switch(0, 0, 2), bulb(2, 1)]))  // It only turns all on and off.
+}
+
+test "one circuit is alike to itself with other labels" {
+  first = survey_of([bulb(0, 2), bulb(2, 1), switch(0, 2, 1)])
+  expect is_alike(first, survey_of([switch(0, 0, 2), bulb(0, 2), wire(2, 3), bulb(3, 1)]))
+  expect not is_alike(first, survey_of([bulb(0, 1), bulb(2, 1), switch(0, 0, 2)]))
+}
