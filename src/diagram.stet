@@ -1,0 +1,134 @@
+// Draws a puzzle's wiring, either unsolved or with the answer's current flowing.
+import markup
+import ./circuit { is_closed, minus, plus }
+import ./flow { Flow }
+import ./labels { bulb_label, switch_label }
+import ./maker { Exercise }
+import ./svg { Spot }
+
+// The distances between the outermost wires. Symbols and labels reach up to 40 pixels further.
+pub const width = 360
+pub const height = 204
+
+// Half the length of a symbol, along its wire.
+const reach = 14
+
+pub type View = unsolved | solved
+
+pub fn diagram(exercise: Exercise, view: View, corner: Spot) -> Html {
+  puzzle = exercise.puzzle
+  circuit = puzzle.circuit()
+  plan = exercise.level.plan
+  spots = exercise.points.map(point => {
+    corner.moved(point.column * width / plan.width, point.row * height / plan.height)
+  })
+
+  // The unsolved view is drawn without these, so it can't give the answer away.
+  (setting, flow) = if view is :solved { (puzzle.answer, some(puzzle.flow())) } else { (0, none) }
+
+  var wires = List<Html>(), symbols = List<Html>()
+  source = Stretch { from: spots[minus], to: spots[plus], current: flow?.supply }
+  wires.append(source.leads(generator_radius))
+  symbols.append(generator(source.at(0, 0)))
+  for at, part in circuit.parts {
+    current = flow.map(known => known.currents[at])
+    stretch = Stretch { from: spots[part.from], to: spots[part.to], current }
+    match part.kind {
+      :wire => wires.append(stretch.wire())
+      :bulb => {
+        wires.append(stretch.leads(reach))
+        if flow is some(known) and known.carries(at) {
+          symbols.push(halo(stretch.at(0, 0), known, at))
+        }
+
+        symbols.append(bulb(stretch.at(0, 0), reach, is_glowing: stretch.is_live()))
+        symbols.push(stretch.label(bulb_label(circuit, at)))
+      }
+      :switch(number) => {
+        wires.append(stretch.leads(reach))
+        symbols.append(switch(stretch, is_closed(setting, number)))
+        symbols.push(stretch.label(switch_label(number)))
+      }
+    }
+  }
+
+  for node, spot in spots {
+    meeting = circuit.parts.count(part => part.other_end(node) is not none)
+    if meeting >= 3 { symbols.push(svg.circle("junction", spot, 4)) }
+  }
+
+  svg.group("diagram", wires + symbols)
+}
+
+// Where one part is drawn, which is level or upright. Its current is none in the unsolved view.
+data Stretch { from: Spot, to: Spot, current: Int? }
+
+fn Stretch.is_live(self) -> Bool { @current is some(amount) and amount != 0 }
+
+// Measures from the middle, along the stretch and then to its left, looking from `from` to `to`.
+fn Stretch.at(self, along: Int, aside: Int) -> Spot {
+  (right, down) = ((@to.x - @from.x).sign(), (@to.y - @from.y).sign())
+  middle = Spot { x: (@from.x + @to.x) / 2, y: (@from.y + @to.y) / 2 }
+  middle.moved(along * right + aside * down, along * down - aside * right)
+}
+
+fn Stretch.line_class(self, kind: Str) -> Text {
+  if @current is none { kind } else if @is_live() { "{kind} live" } else { "{kind} idle" }
+}
+
+fn Stretch.wire(self) -> List<Html> { [svg.line(@line_class("wire"), @from, @to)] + @arrow(0) }
+
+// The wires on both sides of a symbol that reaches `gap` from the middle.
+fn Stretch.leads(self, gap: Int) -> List<Html> {
+  half = ((@to.x - @from.x).abs() + (@to.y - @from.y).abs()) / 2
+  class = @line_class("wire")
+  [svg.line(class, @from, @at(-gap, 0)), svg.line(class, @at(gap, 0), @to)]
+    + @arrow((gap + half) / 2)
+}
+
+// An arrowhead that's `distance` downstream of the middle, if any current flows.
+fn Stretch.arrow(self, distance: Int) -> List<Html> {
+  if not @is_live() { return [] }
+  way = (@current else 0).sign()
+  (tip, tail) = (way * (distance + 5), way * (distance - 5))
+  [svg.triangle("arrow", @at(tip, 0), @at(tail, 6), @at(tail, -6))]
+}
+
+fn Stretch.label(self, words: Str) -> Html {
+  middle = @at(0, 0)
+  if @from.y == @to.y { return svg.text("label middle", middle.moved(0, -20), words) }
+  svg.text("label", middle.moved(20, 5), words)
+}
+
+const generator_radius = 20
+
+fn generator(center: Spot) -> List<Html> {
+  [
+    svg.circle("generator", center, generator_radius),
+    svg.text("label middle", center.moved(0, 5), "G"),
+    svg.text("label middle", center.moved(-13, -24), "+"),
+    svg.text("label middle", center.moved(-13, 34), "−"),
+  ]
+}
+
+pub fn bulb(center: Spot, radius: Int, is_glowing: Bool) -> List<Html> {
+  arm = radius * 2 / 3
+  [
+    svg.circle(if is_glowing { "bulb glowing" } else { "bulb" }, center, radius),
+    svg.line("filament", center.moved(-arm, -arm), center.moved(arm, arm)),
+    svg.line("filament", center.moved(-arm, arm), center.moved(arm, -arm)),
+  ]
+}
+
+// A brighter bulb has a wider halo.
+fn halo(center: Spot, flow: Flow, part: Size) -> Html {
+  current = flow.current(part)
+  svg.circle("halo", center, reach + 3 + 10 * current.top / current.bottom)
+}
+
+fn switch(stretch: Stretch, is_on: Bool) -> List<Html> {
+  (hinge, contact) = (stretch.at(-reach, 0), stretch.at(reach, 0))
+  tip = if is_on { contact } else { stretch.at(reach - 3, 14) }
+  class = if stretch.is_live() { "lever live" } else { "lever" }
+  [svg.line(class, hinge, tip), svg.circle("contact", hinge, 3), svg.circle("contact", contact, 3)]
+}

@@ -1,0 +1,17 @@
+<style>
+@page { size: A4; margin: 0 }
+text { font-family: Helvetica, Arial, "Liberation Sans", sans-serif; font-size: 13px; fill: #22283a }
+line { stroke: #22283a; stroke-width: 2; stroke-linecap: round }
+circle { stroke: #22283a; stroke-width: 2; fill: #fff }
+.paper { fill: #fff }
+.middle { text-anchor: middle }
+.label { font-size: 14px; font-weight: bold }
+.filament { stroke-width: 1.5 }
+.junction { fill: #22283a; stroke: none }
+.lever { stroke-width: 2.5 }
+.glowing { fill: #ffd84a }
+.halo { fill: #ffd84a; fill-opacity: 0.4; stroke: none }
+.live { stroke: #d9530b; stroke-width: 3.5 }
+.idle { stroke: #9aa0ae; stroke-width: 1.5 }
+.arrow { fill: #8f2f00 }
+</style>
