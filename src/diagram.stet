@@ -42,12 +42,12 @@ pub fn diagram(exercise: Exercise, view: View, corner: Spot) -> Html {
         }
 
         symbols.append(bulb(stretch.at(0, 0), reach, is_glowing: stretch.is_live()))
-        symbols.push(stretch.label(bulb_label(circuit, at)))
+        symbols.push(stretch.label(bulb_label(circuit, at), 19))
       }
       :switch(number) => {
         wires.append(stretch.leads(reach))
         symbols.append(switch(stretch, is_closed(setting, number)))
-        symbols.push(stretch.label(switch_label(number)))
+        symbols.push(stretch.label(switch_label(number), 14))
       }
     }
   }
@@ -94,10 +94,12 @@ fn Stretch.arrow(self, distance: Int) -> List<Html> {
   [svg.triangle("arrow", @at(tip, 0), @at(tail, 6), @at(tail, -6))]
 }
 
-fn Stretch.label(self, words: Str) -> Html {
+// An upright part's label is `gap` to its right, and rides high to clear the label of the part
+// below.
+fn Stretch.label(self, words: Str, gap: Int) -> Html {
   middle = @at(0, 0)
   if @from.y == @to.y { return svg.text("label middle", middle.moved(0, -20), words) }
-  svg.text("label", middle.moved(20, 5), words)
+  svg.text("label", middle.moved(gap, -1), words)
 }
 
 const generator_radius = 20

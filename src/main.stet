@@ -3,6 +3,7 @@ import cli
 import io
 import ./listing { listing }
 import ./maker { Difficulty, make_exercises }
+import ./sheet { sheet }
 
 // Makes printable puzzles that ask which switches to close so that the right bulbs glow.
 data Options {
@@ -21,6 +22,7 @@ Options is cli.Cli { folder as "FOLDER", level as "--level" }
 fn save_sheet(folder: Path, level: Difficulty, seed: Int) {
   name = "{level.name}-{seed}"
   exercises = make_exercises(level, seed)
+  save(folder, "{name}-sheet.svg", sheet(name, exercises))
   save(folder, "{name}-currents.txt", listing(name, exercises))
 }
 

@@ -4,6 +4,7 @@ import ./board { Board, Plan, Point, random_board }
 import ./circuit { Setting, is_closed }
 import ./ideas
 import ./puzzle { Puzzle, Survey }
+import ./scenes { Scene }
 import ./solver
 
 pub table Level | title: Str | plan: Plan {
@@ -13,10 +14,10 @@ pub table Level | title: Str | plan: Plan {
 }
 
 // What the goal has to depend on.
-pub type Lesson = bypass | shared_path | both
+type Lesson = bypass | shared_path | both
 
 // A puzzle, and where its nodes are drawn.
-pub data Exercise { level: Level, lesson: Lesson, puzzle: Puzzle, points: List<Point> }
+pub data Exercise { level: Level, scene: Scene, puzzle: Puzzle, points: List<Point> }
 
 pub type Difficulty = mixed | easy | medium | hard
 
@@ -30,12 +31,13 @@ table lineup(difficulty: Difficulty) -> [(Level, Lesson); 3] {
 
 pub fn make_exercises(difficulty: Difficulty, seed: Int) -> List<Exercise> {
   var rng = random.stream(seed, Int(difficulty)), made = List<Exercise>()
-  for (level, lesson) in lineup(difficulty) {
+  evening = rng.sample(Scene.all, 3).sorted_by(scene => Int(scene))
+  for at, (level, lesson) in lineup(difficulty) {
     loop {
       board = random_board(level.plan, edit rng) else continue
       puzzle = choose_puzzle(board, lesson, edit rng) else continue
       if made.any(earlier => is_alike(earlier.puzzle.survey, puzzle.survey)) { continue }
-      made.push(Exercise { level, lesson, puzzle, points: board.points })
+      made.push(Exercise { level, scene: evening[at], puzzle, points: board.points })
       break
     }
   }

@@ -14,4 +14,17 @@ circle { stroke: #22283a; stroke-width: 2; fill: #fff }
 .live { stroke: #d9530b; stroke-width: 3.5 }
 .idle { stroke: #9aa0ae; stroke-width: 1.5 }
 .arrow { fill: #8f2f00 }
+.end { text-anchor: end }
+.title { font-size: 28px; font-weight: bold }
+.heading { font-size: 16px; font-weight: bold }
+.strong { font-weight: bold }
+.small { font-size: 12px }
+.quiet { fill: #596075 }
+.story { font-style: italic; fill: #596075 }
+.card { fill: none; stroke: #c5c9d4 }
+.rules { fill: #fff7dc }
+.tick { fill: #fff; stroke: #22283a; stroke-width: 1.3 }
+.blank { stroke: #9aa0ae; stroke-width: 1 }
+.beam { fill: #ffd84a; fill-opacity: 0.55 }
+.screen { fill: #22283a }
 </style>

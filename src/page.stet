@@ -1,0 +1,71 @@
+// The layout that the sheet and its key share: a heading, a box of notes, and a card for each
+// puzzle.
+import markup
+import ./diagram { View, diagram }
+import ./maker { Exercise }
+import ./svg { Spot }
+
+const margin = 30
+const inner_width = svg.page_width - 2 * margin
+const card_height = 278
+
+// Each card has a panel of this width, to the right of its diagram.
+pub const panel_width = 262
+
+// `notes` has up to six lines. `panel` fills in a card's panel, given the start of its heading.
+pub fn page(
+  title: Str,
+  name: Str,
+  notes: [Str],
+  exercises: [Exercise],
+  view: View,
+  panel: fn(Exercise, Spot) -> List<Html>,
+) -> Text {
+  var shapes: List<Html> = [
+    svg.text("title", Spot { x: margin, y: 60 }, title),
+    svg.text("quiet", Spot { x: margin, y: 84 }, "The Pedal Picture House, sheet {name}"),
+    pedal_cinema(Spot { x: svg.page_width - margin - 190, y: 74 }),
+    svg.box("rules", Spot { x: margin, y: 102 }, inner_width, 124, rounding: 8),
+  ]
+  for at, note in notes {
+    shapes.push(svg.text("note", Spot { x: margin + 14, y: 124 + 18 * at }, note))
+  }
+
+  for at, exercise in exercises {
+    corner = Spot { x: margin, y: 236 + at * (card_height + 10) }
+    start = corner.moved(inner_width - panel_width - 14, 28)
+    frame: List<Html> = [
+      svg.box("card", corner, inner_width, card_height, rounding: 8),
+      diagram(exercise, view, corner.moved(42, 48)),
+      svg.text("heading", start, "{at + 1}. {exercise.scene.title}"),
+      svg.text("small quiet end", start.moved(panel_width, 0), exercise.level.title),
+    ]
+    shapes.push(svg.group("puzzle", frame + panel(exercise, start)))
+  }
+
+  svg.page("{title} ({name})", shapes)
+}
+
+// A bicycle whose lamp throws a film on a screen. `hub` is the middle of its back wheel.
+fn pedal_cinema(hub: Spot) -> Html {
+  (crank, saddle, head) = (hub.moved(24, 0), hub.moved(16, -27), hub.moved(50, -27))
+  (front_hub, handlebar, lamp) = (hub.moved(60, 0), hub.moved(47, -37), hub.moved(57, -29))
+  var shapes: List<Html> = [
+    svg.triangle("beam", lamp, hub.moved(184, -46), hub.moved(184, 14)),
+    svg.box("screen", hub.moved(184, -49), 5, 66, rounding: 2),
+    svg.circle("wheel", hub, 17),
+    svg.circle("wheel", front_hub, 17),
+  ]
+  tubes = [
+    (hub, crank),
+    (hub, saddle),
+    (crank, hub.moved(14, -33)),
+    (crank, head),
+    (saddle, head),
+    (front_hub, handlebar),
+    (handlebar, handlebar.moved(-8, 0)),
+    (hub.moved(8, -34), hub.moved(20, -34)),
+  ]
+  for (from, to) in tubes { shapes.push(svg.line("tube", from, to)) }
+  svg.group("emblem", shapes + [svg.circle("wheel", crank, 4), svg.circle("glowing", lamp, 4)])
+}
