@@ -125,12 +125,15 @@ pub fn bulb(center: Spot, radius: Int, is_glowing: Bool) -> List<Html> {
 // A brighter bulb has a wider halo.
 fn halo(center: Spot, flow: Flow, part: Size) -> Html {
   current = flow.current(part)
-  svg.circle("halo", center, reach + 3 + 10 * current.top / current.bottom)
+  svg.circle("halo", center, reach + 3 + 8 * current.top / current.bottom)
 }
 
 fn switch(stretch: Stretch, is_on: Bool) -> List<Html> {
   (hinge, contact) = (stretch.at(-reach, 0), stretch.at(reach, 0))
   tip = if is_on { contact } else { stretch.at(reach - 3, 14) }
-  class = if stretch.is_live() { "lever live" } else { "lever" }
-  [svg.line(class, hinge, tip), svg.circle("contact", hinge, 3), svg.circle("contact", contact, 3)]
+  [
+    svg.line("lever", hinge, tip),
+    svg.circle("contact", hinge, 3),
+    svg.circle("contact", contact, 3),
+  ]
 }

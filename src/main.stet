@@ -1,6 +1,7 @@
 // Saves sheets of wiring puzzles, each with its key and its table of currents.
 import cli
 import io
+import ./key { key }
 import ./listing { listing }
 import ./maker { Difficulty, make_exercises }
 import ./sheet { sheet }
@@ -23,6 +24,7 @@ fn save_sheet(folder: Path, level: Difficulty, seed: Int) {
   name = "{level.name}-{seed}"
   exercises = make_exercises(level, seed)
   save(folder, "{name}-sheet.svg", sheet(name, exercises))
+  save(folder, "{name}-key.svg", key(name, exercises))
   save(folder, "{name}-currents.txt", listing(name, exercises))
 }
 

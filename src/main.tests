@@ -5,7 +5,9 @@ fn with_tool(scene: fn()) {
   scenarios.run(main, autostart: false, files: [("taken", "")], scene)
 }
 
-fn saved(name: Str) -> Text { "out/{name}-sheet.svg\nout/{name}-currents.txt\n" }
+fn saved(name: Str) -> Text {
+  "out/{name}-sheet.svg\nout/{name}-key.svg\nout/{name}-currents.txt\n"
+}
 
 test "each sheet is saved under its level and its number" with scenarios {
   with_tool(() => {

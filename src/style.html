@@ -8,7 +8,7 @@ circle { stroke: #22283a; stroke-width: 2; fill: #fff }
 .label { font-size: 14px; font-weight: bold }
 .filament { stroke-width: 1.5 }
 .junction { fill: #22283a; stroke: none }
-.lever { stroke-width: 2.5 }
+.lever { stroke-width: 3 }
 .glowing { fill: #ffd84a }
 .halo { fill: #ffd84a; fill-opacity: 0.4; stroke: none }
 .live { stroke: #d9530b; stroke-width: 3.5 }
@@ -27,4 +27,6 @@ circle { stroke: #22283a; stroke-width: 2; fill: #fff }
 .blank { stroke: #9aa0ae; stroke-width: 1 }
 .beam { fill: #ffd84a; fill-opacity: 0.55 }
 .screen { fill: #22283a }
+.answer { fill: #a83c00 }
+.bar { fill: #ffc61a; stroke: #22283a; stroke-width: 0.6 }
 </style>

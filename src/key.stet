@@ -1,0 +1,134 @@
+// The teacher's page, with each answer, its currents, the bulbs by brightness and what to notice.
+import markup
+import ./circuit { is_closed }
+import ./ideas { Bypass, Darkness, SharedPath }
+import ./labels { bulb_label, switch_label }
+import ./maker { Exercise }
+import ./page { page, panel_width }
+import ./puzzle { Puzzle }
+import ./svg { Spot }
+
+const legend: [Str; 6] = [
+  "Each diagram shows the only setting that meets its goal. Wires are ideal, and bulbs are equal fixed resistances.",
+  "• Thick orange wires carry current, which follows the arrows from + to −. Thin gray wires carry none.",
+  "• Currents are exact. One bulb alone on the generator would have a current of 1 and a brightness of 1.",
+  "• Brightness is the power that a bulb takes, which is its current squared. Equally bright bulbs share a rank.",
+  "• A dark bulb is cut off if no complete loop passes through it, and bypassed if wires carry the current past it.",
+  "• It is balanced if it bridges two paths, at points that have exactly the same voltage.",
+]
+
+pub fn key(name: Str, exercises: [Exercise]) -> Text {
+  page("Which Bulbs Will Glow? Key", name, legend, exercises, :solved, panel)
+}
+
+fn panel(exercise: Exercise, start: Spot) -> List<Html> {
+  puzzle = exercise.puzzle
+  var shapes: List<Html> = [
+    svg.text("answer strong", start.moved(0, 20), answer_sentence(puzzle)),
+    svg.text("small quiet", start.moved(0, 42), "Rank"),
+    svg.text("small quiet", start.moved(bulb_column, 42), "Bulb"),
+    svg.text("small quiet", start.moved(current_column, 42), "Current"),
+    svg.text("small quiet", start.moved(brightness_column, 42), "Brightness"),
+  ]
+  ranking = puzzle.ranking()
+  for at, bulb in ranking {
+    shapes.push(ranking_row(puzzle, bulb, start.moved(0, 59 + 16 * at)))
+  }
+
+  var next = start.moved(0, 66 + 16 * ranking.size)
+  for note in things_to_notice(puzzle) {
+    for line in wrap(note, note_width) {
+      shapes.push(svg.text("small", next, line))
+      next.y += 14
+    }
+
+    next.y += 4
+  }
+
+  shapes
+}
+
+// The table's columns, in pixels from the panel's left edge.
+const bulb_column = 38
+const current_column = 74
+const brightness_column = 128
+const bar_column = 172
+
+// How many characters of small text fit across the panel.
+const note_width = 46
+
+fn answer_sentence(puzzle: Puzzle) -> Text {
+  var closed = List<Text>()
+  for switch in 0..puzzle.circuit().switch_count {
+    if is_closed(puzzle.answer, switch) { closed.push(switch_label(switch)) }
+  }
+
+  "Close only {in_words(closed)}."
+}
+
+fn ranking_row(puzzle: Puzzle, bulb: Size, start: Spot) -> Html {
+  current = puzzle.flow().current(bulb)
+  var cells: List<Html> = [
+    svg.text("rank", start, if puzzle.goal[bulb] { "{puzzle.rank(bulb)}" } else { "dark" }),
+    svg.text("strong", start.moved(bulb_column, 0), bulb_label(puzzle.circuit(), bulb)),
+    svg.text("current", start.moved(current_column, 0), "{current}"),
+  ]
+  if puzzle.goal[bulb] {
+    brightness = current.squared()
+    length = ((panel_width - bar_column) * brightness.top).ceil_div(brightness.bottom)
+    cells.push(svg.text("brightness", start.moved(brightness_column, 0), "{brightness}"))
+    cells.push(svg.box("bar", start.moved(bar_column, -9), length, 9))
+  } else {
+    cells.push(
+      svg.text("story", start.moved(brightness_column, 0), reason(ideas.why_dark(puzzle, bulb)))
+    )
+  }
+
+  svg.group("place", cells)
+}
+
+table reason(darkness: Darkness) -> Str {
+  :cut_off  => "cut off"
+  :bypassed => "bypassed"
+  :balanced => "balanced"
+}
+
+// There's room for one example of each idea.
+fn things_to_notice(puzzle: Puzzle) -> List<Text> {
+  var notes = List<Text>()
+  if ideas.bypasses(puzzle).first() is some(bypass) { notes.push(bypass_note(puzzle, bypass)) }
+  if ideas.shared_paths(puzzle).first() is some(path) { notes.push(sharing_note(puzzle, path)) }
+  notes
+}
+
+fn bypass_note(puzzle: Puzzle, bypass: Bypass) -> Text {
+  bulb = bulb_label(puzzle.circuit(), bypass.bulb)
+  switch = switch_label(bypass.switch)
+  "Bypass: {bulb} is on a loop, but the current skips it. If {switch} were open, {bulb} would glow."
+}
+
+fn sharing_note(puzzle: Puzzle, path: SharedPath) -> Text {
+  trunk = bulb_label(puzzle.circuit(), path.trunk)
+  branches = in_words(path.branches.map(bulb => bulb_label(puzzle.circuit(), bulb)))
+  sum = path.branches.map(bulb => "{puzzle.flow().current(bulb)}").join(" + ")
+  total = puzzle.flow().current(path.trunk)
+  "Shared path: {branches} can only complete a loop through {trunk}, so it carries {sum} = {total}."
+}
+
+fn in_words(items: [Text]) -> Text {
+  if items.size <= 1 { return items.join("") }
+  "{items[..items.size - 1].join(", ")} and {items[items.size - 1]}"
+}
+
+fn wrap(sentence: Str, width: Size) -> List<Text> {
+  var lines = List<Text>()
+  for word in sentence.words() {
+    if edit lines.last() is some(line) and line.size + 1 + word.size <= width {
+      line.add(" {word}")
+    } else {
+      lines.push(word)
+    }
+  }
+
+  lines
+}

@@ -1,0 +1,30 @@
+import ./puzzle { Survey }
+import ./samples { bulb, circuit_of, switch }
+
+// A feeds B and C, and S1 bypasses D. S2 would bypass A.
+fn example() -> Puzzle {
+  parts = [bulb(0, 2), bulb(2, 3), bulb(2, 3), bulb(3, 1), switch(0, 3, 1), switch(1, 0, 2)]
+  Puzzle.with_answer(Survey(circuit_of(parts)), 1) else panic("only S1 darkens D alone")
+}
+
+test "the key gives the answer and explains both ideas" {
+  expect answer_sentence(example()) == "Close only S1."
+  expect things_to_notice(example()) == [
+    "Bypass: D is on a loop, but the current skips it. If S1 were open, D would glow.",
+    "Shared path: B and C can only complete a loop through A, so it carries 1/3 + 1/3 = 2/3.",
+  ]
+}
+
+fn cells(bulb: Size) -> Text {
+  row = ranking_row(example(), bulb, Spot { x: 0, y: 0 })
+  texts = row.text().lines().filter_map(line => line.strip_suffix("</text>"))
+  texts.filter_map(line => line.cut('>').1).join(" ")
+}
+
+test "a row has a bulb's rank, current and brightness, or why it's dark" {
+  expect example().ranking().map(bulb => cells(bulb))
+    == ["1 A 2/3 4/9", "2 B 1/3 1/9", "2 C 1/3 1/9", "dark D 0 bypassed"]
+}
+
+expect in_words(["A"]) == "A" and in_words(["A", "B", "C"]) == "A, B and C"
+expect wrap("one two three four", 7) == ["one two", "three", "four"]
