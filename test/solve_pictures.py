@@ -1,0 +1,220 @@
+#!/usr/bin/env python3
+"""Solves the saved sheets as a pupil would, from nothing but the pictures, and marks their keys.
+
+The circuit is read from where the lines and circles are. It's solved by loop currents, where the
+program uses node voltages. Give a number to try more sheets of each level.
+"""
+import itertools
+import os
+import re
+import subprocess
+import sys
+import xml.etree.ElementTree as xml
+from fractions import Fraction
+
+
+def find(parent, name):
+    return [shape for shape in parent.iter() if name in shape.get("class", "").split()]
+
+
+def point(shape, x, y):
+    return int(shape.get(x)), int(shape.get(y))
+
+
+def ends(line):
+    return point(line, "x1", "y1"), point(line, "x2", "y2")
+
+
+def distance(a, b):
+    return abs(a[0] - b[0]) + abs(a[1] - b[1])
+
+
+def is_on(spot, a, b):
+    return distance(a, spot) + distance(spot, b) == distance(a, b)
+
+
+def texts(group):
+    return [shape.text for shape in group if shape.tag.endswith("text")]
+
+
+def read_diagram(card):
+    """Returns the parts as {name: (end, end)}, with G running from - to +, and the closed switches."""
+    [diagram] = find(card, "diagram")
+    labels = {label.text: point(label, "x", "y") for label in find(diagram, "label")}
+    wires = [ends(line) for line in find(diagram, "wire")]
+    tips = [tip for wire in wires for tip in wire]
+    for a, b in wires:
+        assert a[0] == b[0] or a[1] == b[1], "a wire slants"
+        assert all(tip in (a, b) for tip in tips if is_on(tip, a, b)), "a wire ends inside another"
+    for (a, b), (c, d) in itertools.permutations(wires, 2):
+        crossing = (a[0], c[1])
+        if a[0] == b[0] and c[1] == d[1] and is_on(crossing, a, b) and is_on(crossing, c, d):
+            assert crossing in (a, b) and crossing in (c, d), "two wires cross"
+    dots = {point(dot, "cx", "cy") for dot in find(diagram, "junction")}
+    assert dots == {tip for tip in tips if tips.count(tip) >= 3}
+
+    parts, closed = dict(enumerate(wires)), set()
+
+    def add(a, b):
+        middle = ((a[0] + b[0]) / 2, (a[1] + b[1]) / 2)
+        name = min(labels, key=lambda name: distance(labels[name], middle))
+        assert name not in parts, f"two symbols are nearest to {name}"
+        parts[name] = (a, b)
+        return name
+
+    for circle in find(diagram, "bulb") + find(diagram, "generator"):
+        center = point(circle, "cx", "cy")
+        a, b = [tip for tip in tips if distance(tip, center) == int(circle.get("r"))]
+        add(*sorted((a, b), key=lambda tip: distance(tip, labels["−"])))
+    contacts = [point(contact, "cx", "cy") for contact in find(diagram, "contact")]
+    for lever, a, b in zip(find(diagram, "lever"), contacts[::2], contacts[1::2]):
+        name = add(a, b)
+        if ends(lever) == (a, b):
+            closed.add(name)
+    return parts, closed
+
+
+def is_bulb(name):
+    return name in list("ABCDEF")
+
+
+def is_switch(name):
+    return str(name).startswith("S")
+
+
+def solve(parts, closed):
+    """Returns each part's current, or None if no currents will do, which is a short circuit."""
+    present = {name: pair for name, pair in parts.items() if name in closed or not is_switch(name)}
+    route, tree = {}, set()  # How a spanning tree reaches each point, as {part: direction}.
+    for start, _ in present.values():
+        waiting = [] if start in route else [start]
+        route.setdefault(start, {})
+        for here in waiting:
+            for name, (a, b) in present.items():
+                for source, target, way in (a, b, 1), (b, a, -1):
+                    if source == here and target not in route:
+                        route[target] = {**route[here], name: way}
+                        tree.add(name)
+                        waiting.append(target)
+    loops = [
+        {part: route[a].get(part, 0) - route[b].get(part, 0) + (part == name) for part in parts}
+        for name, (a, b) in present.items() if name not in tree
+    ]
+
+    # Round each loop, the bulbs drop what the generator gives.
+    bulbs = [name for name in parts if is_bulb(name)]
+    rows = [
+        [Fraction(sum(loop[bulb] * other[bulb] for bulb in bulbs)) for other in loops] + [loop["G"]]
+        for loop in loops
+    ]
+    for at in range(len(rows)):
+        pivot = rows[at]
+        if pivot[at] != 0:
+            rows = [[x - y * row[at] / pivot[at] for x, y in zip(row, pivot)] for row in rows]
+            rows[at] = [x / pivot[at] for x in pivot]
+    if any(row[at] == 0 and row[-1] != 0 for at, row in enumerate(rows)):
+        return None
+    return {name: sum(row[-1] * loop[name] for row, loop in zip(rows, loops)) for name in parts}
+
+
+def lit(currents):
+    return {name for name, current in currents.items() if is_bulb(name) and current != 0}
+
+
+def mark_sheet(card, table):
+    """Checks the puzzle against its table of currents, and returns its parts and its one answer."""
+    parts, drawn_closed = read_diagram(card)
+    assert not drawn_closed and not find(card, "live") and not find(card, "arrow")
+    wishes = {label: wish for label, _, wish in map(texts, find(card, "wish"))}
+    assert sorted(wishes) == sorted(filter(is_bulb, parts))
+    goal = {label for label, wish in wishes.items() if wish == "must glow"}
+    switches = sorted(filter(is_switch, parts))
+    assert [choice.text for choice in find(card, "choice")] == switches
+
+    expected, answers = [switches + sorted(wishes)], []
+    for backward in itertools.product(["open", "closed"], repeat=len(switches)):
+        row = list(reversed(backward))
+        closed = {name for name, position in zip(switches, row) if position == "closed"}
+        currents = solve(parts, closed)
+        if currents is None:
+            row += ["short", "circuit"]
+        else:
+            row += [str(abs(currents[bulb])) for bulb in sorted(wishes)]
+            if lit(currents) == goal:
+                answers.append(closed)
+                row += ["<-", "answer"]
+        expected.append(row)
+    assert [line.split() for line in table.strip().splitlines()] == expected
+    [answer] = answers
+    return parts, answer
+
+
+def mark_flow(card, parts, currents):
+    """Checks that just the wires with current are marked, and that their arrows follow it."""
+    for at, line in enumerate(find(card, "wire")):
+        assert bool(find(line, "live")) == (currents[at] != 0)
+    assert find(card, "arrow")
+    for arrow in find(card, "arrow"):
+        tip, left, right = [tuple(map(int, pair.split(","))) for pair in arrow.get("points").split()]
+        tail = ((left[0] + right[0]) / 2, (left[1] + right[1]) / 2)
+        [wire] = [name for name in parts if is_on(tip, *parts[name]) and is_on(tail, *parts[name])]
+        start = parts[wire][0]
+        assert (distance(start, tip) - distance(start, tail)) * currents[wire] > 0
+    for circle in find(find(card, "diagram")[0], "bulb"):
+        center = point(circle, "cx", "cy")
+        [bulb] = [name for name in parts if is_on(center, *parts[name])]
+        assert bool(find(circle, "glowing")) == (currents[bulb] != 0)
+
+
+def mark_key(card, parts, answer):
+    assert read_diagram(card) == (parts, answer)
+    assert set(re.findall(r"S\d", find(card, "answer")[0].text)) == answer
+    currents = solve(parts, answer)
+    mark_flow(card, parts, currents)
+
+    power = {name: current**2 for name, current in currents.items() if is_bulb(name)}
+    rows = [texts(place) for place in find(card, "place")]
+    assert [row[1] for row in rows] == sorted(power, key=lambda bulb: (-power[bulb], bulb))
+    for rank, bulb, current, brightness in rows:
+        assert current == str(abs(currents[bulb]))
+        if power[bulb] == 0:
+            assert rank == "dark"
+        else:
+            assert int(rank) == 1 + sum(other > power[bulb] for other in power.values())
+            assert brightness == str(power[bulb])
+
+    notes = " ".join(texts(card))
+    bypass = re.search(r"If (S\d) were open, (.) would glow", notes)
+    sharing = re.search(r"path: (.*) can only complete a loop through (.), so it carries (.*)\.", notes)
+    assert bypass or sharing, "there's nothing to notice"
+    if bypass:
+        switch, bulb = bypass.groups()
+        assert switch in answer and bulb in lit(solve(parts, answer - {switch})) - lit(currents)
+    if sharing:
+        branches, trunk = re.findall("[A-F]", sharing[1]), sharing[2]
+        shares = [abs(currents[bulb]) for bulb in branches]
+        assert len(shares) >= 2 and all(shares) and sum(shares) == abs(currents[trunk])
+        assert sharing[3] == f"{' + '.join(map(str, shares))} = {sum(shares)}"
+        unscrewed = {name: pair for name, pair in parts.items() if name != trunk}
+        assert not lit(solve(unscrewed, answer)) & set(branches)
+
+    # All the text stays inside the card.
+    [frame] = find(card, "card")
+    bottom = int(frame.get("y")) + int(frame.get("height"))
+    assert all(int(shape.get("y")) < bottom - 4 for shape in card.iter() if shape.tag.endswith("text"))
+
+
+sheet_count = int(sys.argv[1]) if len(sys.argv) > 1 else 12
+for level in "mixed", "easy", "medium", "hard":
+    command = [os.environ["PROGRAM"], "out", "--level", level, "--seed", "0"]
+    subprocess.run(command + ["--sheets", str(sheet_count)], check=True, stdout=subprocess.DEVNULL)
+    for seed in range(sheet_count):
+        name = f"out/{level}-{seed}"
+        print(name)
+        puzzles = find(xml.parse(f"{name}-sheet.svg").getroot(), "puzzle")
+        keys = find(xml.parse(f"{name}-key.svg").getroot(), "puzzle")
+        with open(f"{name}-currents.txt") as listing:
+            tables = re.split(r"Puzzle \d", listing.read())[1:]
+        assert len(puzzles) == len(keys) == len(tables) == 3
+        for puzzle, key, table in zip(puzzles, keys, tables):
+            mark_key(key, *mark_sheet(puzzle, table))
