@@ -46,6 +46,13 @@ pub fn Circuit.setting_count(self) -> Size { 1 << @switch_count }
 
 // Returns the bulbs' positions in `parts`. Other modules refer to a bulb by that position.
 pub fn Circuit.bulbs(self) -> List<Size> {
+  claim every bulb in result { bulb < @parts.size and @parts[bulb].kind is :bulb }
+  claim every at in 0..@parts.size {
+    if @parts[at].kind is :bulb { result.has(at) }
+  }
+
+  claim every at in 1..result.size { result[at - 1] < result[at] }
+
   var found = List<Size>()
   for at, part in @parts {
     if part.kind is :bulb { found.push(at) }

@@ -81,12 +81,28 @@ pub fn Puzzle.glowing_bulbs(self) -> List<Size> { @circuit().bulbs().filter(bulb
 
 pub fn Puzzle.dark_bulbs(self) -> List<Size> { @circuit().bulbs().filter(bulb => not @goal[bulb]) }
 
+// A bulb's brightness is the power that it takes, which is its current squared.
+spec fn is_brighter(flow: Flow, a: Size, b: Size) -> Bool {
+  require a < flow.currents.size, b < flow.currents.size
+
+  flow.currents[a] * flow.currents[a] > flow.currents[b] * flow.currents[b]
+}
+
 // Returns the place of a bulb by brightness, from 1. Equally bright bulbs share a place, and the
 // next ones skip as many places, as in a race.
 pub fn Puzzle.rank(self, bulb: Size) -> Int {
+  require bulb < @flow().currents.size
+  claim result == 1 + @circuit().bulbs().count(other => is_brighter(@flow(), other, bulb))
+
   currents = @flow().currents
   1 + @circuit().bulbs().count(other => currents[other].abs() > currents[bulb].abs())
 }
 
 // Returns all the bulbs, the brightest first.
-pub fn Puzzle.ranking(self) -> List<Size> { @circuit().bulbs().sorted_by(bulb => @rank(bulb)) }
+pub fn Puzzle.ranking(self) -> List<Size> {
+  claim is_permutation(result, @circuit().bulbs())
+  claim every at in 1..result.size { not is_brighter(@flow(), result[at], result[at - 1]) }
+
+  currents = @flow().currents
+  @circuit().bulbs().sorted_by(bulb => -currents[bulb].abs())
+}
