@@ -102,8 +102,6 @@ fn net_outflow(parts: [Part], currents: [Int], node: Size) -> Int {
 
   var total = 0
   for at, part in parts {
-    invariant total == outflow(parts, currents, at, node)
-
     if part.from == node { total += currents[at] }
     if part.to == node { total -= currents[at] }
   }

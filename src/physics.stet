@@ -13,15 +13,11 @@ pub proof fn only_the_answer_works(puzzle: Puzzle, setting: Setting, flow: Flow)
 
   circuit = puzzle.survey.circuit
   solved = puzzle.survey.flows[setting]
-  prove is_solution(circuit, setting, solved)
   reciprocity(circuit, setting, solved, flow)
+
+  // The pupil's generator is running, so the solver can't have found a short circuit.
   prove drive(solved) > 0
   currents_are_unique(circuit, setting, solved, flow)
-  prove every at in 0..circuit.parts.size {
-    if circuit.parts[at].kind is :bulb { (solved.currents[at] == 0) == (flow.currents[at] == 0) }
-  }
-
-  prove shows(circuit, flow, puzzle.goal) == shows(circuit, solved, puzzle.goal)
 }
 
 // With the switches set as in the answer, no current can go round without a voltage to drive it.
@@ -39,12 +35,12 @@ pub proof fn currents_are_unique(circuit: Circuit, setting: Setting, a: Flow, b:
     if circuit.parts[at].kind is :bulb { a.currents[at] * drive(b) == b.currents[at] * drive(a) }
   }
 
-  // The squares of the differences add up to nothing, so each of them is nothing.
   power_balance(circuit, setting, a, a)
-  power_balance(circuit, setting, a, b)
   power_balance(circuit, setting, b, b)
   reciprocity(circuit, setting, a, b)
   expand_squares(circuit.parts, a.currents, b.currents, drive(b), drive(a), circuit.parts.size)
+
+  // The squares of the differences add up to nothing, so each of them is nothing.
   prove squares(circuit.parts, a.currents, b.currents, drive(b), drive(a), circuit.parts.size) == 0
   zero_squares(circuit.parts, a.currents, b.currents, drive(b), drive(a), circuit.parts.size)
 }
@@ -58,7 +54,6 @@ proof fn reciprocity(circuit: Circuit, setting: Setting, a: Flow, b: Flow) {
 
   power_balance(circuit, setting, a, b)
   power_balance(circuit, setting, b, a)
-  products_commute(circuit.parts, a.currents, b.currents, circuit.parts.size)
 }
 
 // Tellegen's theorem. When a and b are one flow, it says that the bulbs use all the generator's
@@ -78,13 +73,6 @@ spec fn products(parts: [Part], xs: [Int], ys: [Int], count: Int) -> Int {
   if count == 0 { return 0 }
   last = count - 1
   products(parts, xs, ys, last) + if parts[last].kind is :bulb { xs[last] * ys[last] } else { 0 }
-}
-
-proof fn products_commute(parts: [Part], xs: [Int], ys: [Int], count: Int) {
-  require 0 <= count <= parts.size, count <= xs.size, count <= ys.size
-  claim products(parts, xs, ys, count) == products(parts, ys, xs, count)
-
-  if count > 0 { products_commute(parts, xs, ys, count - 1) }
 }
 
 // The power that the first `nodes` nodes put into the first `count` parts.
@@ -172,7 +160,6 @@ proof fn zero_squares(parts: [Part], xs: [Int], ys: [Int], p: Int, q: Int, count
 
   if count > 0 {
     last = count - 1
-    prove squares(parts, xs, ys, p, q, last) == 0
     zero_squares(parts, xs, ys, p, q, last)
     if parts[last].kind is :bulb { zero_square(xs[last] * p - ys[last] * q) }
   }

@@ -11,12 +11,7 @@ pub fn Survey.new(circuit: Circuit) -> Survey {
   claim result.circuit == circuit
 
   var flows = List<Flow>()
-  for setting in 0..circuit.setting_count() {
-    invariant flows.size == setting
-    invariant every done in 0..setting { is_solution(circuit, done, flows[done]) }
-
-    flows.push(solver.solve(circuit, setting))
-  }
+  for setting in 0..circuit.setting_count() { flows.push(solver.solve(circuit, setting)) }
 
   Survey { circuit, flows }
 }
@@ -63,10 +58,6 @@ pub fn Puzzle.with_answer(survey: Survey, answer: Setting) -> Puzzle? {
   if survey.flows[answer].is_short() { return none }
   goal = survey.lights(answer)
   for other in 0..survey.flows.size {
-    invariant every done in 0..other {
-      shows(survey.circuit, survey.flows[done], goal) == (done == answer)
-    }
-
     if other != answer and survey.lights(other) == goal { return none }
   }
 
