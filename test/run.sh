@@ -12,3 +12,8 @@ test "$(grep -c '<- answer' class/monday/mixed-7-currents.txt)" = 3
 # A second run gives the same bytes.
 "$PROGRAM" again --seed 7 > /dev/null
 diff -r class/monday again
+
+# Enough for a school, from seeds that no other test uses.
+for level in easy medium hard; do
+  test "$("$PROGRAM" school --level $level --seed 4294967000 --sheets 150 | wc -l)" -eq 450
+done
