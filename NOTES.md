@@ -14,3 +14,15 @@
 5. The diagram shows the very circuit that was solved, and its wires never cross without joining.
 6. The key is right: its arrows follow the current, and it ranks the bulbs by brightness, with ties.
 7. The sheet says that wires are ideal and bulbs are equal fixed resistances, and hides the answer.
+
+## Other rules
+- A bypass counts as a goal's idea only if opening one closed switch would light that bulb.
+- A goal has at least two glowing bulbs and one dark one. Its answer is never all open or all closed.
+- Every bulb glows in some setting, no two bulbs always glow together, and no switch has to be in one
+  position for anything to glow.
+- Of a circuit's suitable goals, one with the most different brightnesses is chosen.
+- A sheet's three circuits differ, but two sheets may share one, most often at the easy level.
+- A dark bulb is called cut off, bypassed or balanced. A balanced one is rare, and only on hard sheets.
+- Tied bulbs share a rank, and the next rank skips: 1, 2, 2, 4. Dark bulbs come last, with no rank.
+- `--seed` is from 0 to 4294967295. The folder is made if it's missing, and files of the same name are
+  replaced.
