@@ -1,5 +1,5 @@
 import ./puzzle { Survey }
-import ./samples { bulb, circuit_of, switch }
+import ./samples { bridge, bulb, circuit_of, switch }
 
 // A feeds B and C, and S1 bypasses D. S2 would bypass A.
 fn example() -> Puzzle {
@@ -15,15 +15,22 @@ test "the key gives the answer and explains both ideas" {
   ]
 }
 
-fn cells(bulb: Size) -> Text {
-  row = ranking_row(example(), bulb, Spot { x: 0, y: 0 })
+fn cells(puzzle: Puzzle, bulb: Size) -> Text {
+  row = ranking_row(puzzle, bulb, Spot { x: 0, y: 0 })
   texts = row.text().lines().filter_map(line => line.strip_suffix("</text>"))
   texts.filter_map(line => line.cut('>').1).join(" ")
 }
 
 test "a row has a bulb's rank, current and brightness, or why it's dark" {
-  expect example().ranking().map(bulb => cells(bulb))
+  expect example().ranking().map(bulb => cells(example(), bulb))
     == ["1 A 2/3 4/9", "2 B 1/3 1/9", "2 C 1/3 1/9", "dark D 0 bypassed"]
+}
+
+test "the middle of a bridge is called balanced, and a bulb behind an open switch cut off" {
+  circuit = circuit_of(bridge() + [switch(0, 0, 4), bulb(4, 1)])
+  puzzle = Puzzle.with_answer(Survey(circuit), 0) else panic("closing S1 would light F")
+  expect cells(puzzle, 4) == "dark E 0 balanced"
+  expect cells(puzzle, 6) == "dark F 0 cut off"
 }
 
 expect in_words(["A"]) == "A" and in_words(["A", "B", "C"]) == "A, B and C"

@@ -82,7 +82,7 @@ def is_switch(name):
     return str(name).startswith("S")
 
 
-def solve(parts, closed):
+def solve(parts, closed, ohms=None):
     """Returns each part's current, or None if no currents will do, which is a short circuit."""
     present = {name: pair for name, pair in parts.items() if name in closed or not is_switch(name)}
     route, tree = {}, set()  # How a spanning tree reaches each point, as {part: direction}.
@@ -101,10 +101,11 @@ def solve(parts, closed):
         for name, (a, b) in present.items() if name not in tree
     ]
 
-    # Round each loop, the bulbs drop what the generator gives.
-    bulbs = [name for name in parts if is_bulb(name)]
+    # Round each loop, the resistances drop what the generator gives.
+    ohms = ohms or {name: 1 for name in parts if is_bulb(name)}
     rows = [
-        [Fraction(sum(loop[bulb] * other[bulb] for bulb in bulbs)) for other in loops] + [loop["G"]]
+        [Fraction(sum(ohms[name] * loop[name] * other[name] for name in ohms)) for other in loops]
+        + [loop["G"]]
         for loop in loops
     ]
     for at in range(len(rows)):
@@ -121,6 +122,16 @@ def lit(currents):
     return {name for name, current in currents.items() if is_bulb(name) and current != 0}
 
 
+def why_dark(parts, closed, bulb):
+    """Tells the reasons apart by what would light the bulb, where the program searches for loops."""
+    uneven = {name: 1000 + at**3 for at, name in enumerate(parts) if name != "G"}
+
+    # A balance needs the bulbs to be equal, and a bypass needs the wires to be ideal.
+    if solve(parts, closed, {name: uneven[name] for name in parts if is_bulb(name)})[bulb] != 0:
+        return "balanced"
+    return "bypassed" if solve(parts, closed, uneven)[bulb] != 0 else "cut off"
+
+
 def mark_sheet(card, table):
     """Checks the puzzle against its table of currents, and returns its parts and its one answer."""
     parts, drawn_closed = read_diagram(card)
@@ -128,6 +139,9 @@ def mark_sheet(card, table):
     wishes = {label: wish for label, _, wish in map(texts, find(card, "wish"))}
     assert sorted(wishes) == sorted(filter(is_bulb, parts))
     goal = {label for label, wish in wishes.items() if wish == "must glow"}
+    for row in find(card, "wish"):
+        [icon] = find(row, "bulb")
+        assert texts(row)[2] == ("must glow" if find(icon, "glowing") else "must be dark")
     switches = sorted(filter(is_switch, parts))
     assert [choice.text for choice in find(card, "choice")] == switches
 
@@ -178,7 +192,8 @@ def mark_key(card, parts, answer):
     for rank, bulb, current, brightness in rows:
         assert current == str(abs(currents[bulb]))
         if power[bulb] == 0:
-            assert rank == "dark"
+            assert (rank, brightness) == ("dark", why_dark(parts, answer, bulb))
+            reasons_seen.add(brightness)
         else:
             assert int(rank) == 1 + sum(other > power[bulb] for other in power.values())
             assert brightness == str(power[bulb])
@@ -204,11 +219,10 @@ def mark_key(card, parts, answer):
     assert all(int(shape.get("y")) < bottom - 4 for shape in card.iter() if shape.tag.endswith("text"))
 
 
-sheet_count = int(sys.argv[1]) if len(sys.argv) > 1 else 12
-for level in "mixed", "easy", "medium", "hard":
-    command = [os.environ["PROGRAM"], "out", "--level", level, "--seed", "0"]
-    subprocess.run(command + ["--sheets", str(sheet_count)], check=True, stdout=subprocess.DEVNULL)
-    for seed in range(sheet_count):
+def mark_files(level, first_seed, count):
+    command = [os.environ["PROGRAM"], "out", "--level", level, "--seed", str(first_seed)]
+    subprocess.run(command + ["--sheets", str(count)], check=True, stdout=subprocess.DEVNULL)
+    for seed in range(first_seed, first_seed + count):
         name = f"out/{level}-{seed}"
         print(name)
         puzzles = find(xml.parse(f"{name}-sheet.svg").getroot(), "puzzle")
@@ -218,3 +232,13 @@ for level in "mixed", "easy", "medium", "hard":
         assert len(puzzles) == len(keys) == len(tables) == 3
         for puzzle, key, table in zip(puzzles, keys, tables):
             mark_key(key, *mark_sheet(puzzle, table))
+
+
+reasons_seen = set()
+for level in "mixed", "easy", "medium", "hard":
+    mark_files(level, 0, int(sys.argv[1]) if len(sys.argv) > 1 else 12)
+
+# About one hard sheet in 300 has a balanced bulb. If the search changes, find two that still do.
+for seed in 270, 312:
+    mark_files("hard", seed, 1)
+assert reasons_seen == {"cut off", "bypassed", "balanced"}
