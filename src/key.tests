@@ -26,6 +26,16 @@ test "a row has a bulb's rank, current and brightness, or why it's dark" {
     == ["1 A 2/3 4/9", "2 B 1/3 1/9", "2 C 1/3 1/9", "dark D 0 bypassed"]
 }
 
+fn bar_length(bulb: Size) -> Int? {
+  row = ranking_row(example(), bulb, Spot { x: 0, y: 0 })
+  (try row.text().cut_text("width='").1).cut('\'').0.to_int()
+}
+
+test "a bar is in proportion to its bulb's brightness, and a dark bulb has none" {
+  // These are 4/9 and 1/9 of the 90 pixels that are left in the panel.
+  expect example().ranking().map(bulb => bar_length(bulb)) == [some(40), some(10), some(10), none]
+}
+
 test "the middle of a bridge is called balanced, and a bulb behind an open switch cut off" {
   circuit = circuit_of(bridge() + [switch(0, 0, 4), bulb(4, 1)])
   puzzle = Puzzle.with_answer(Survey(circuit), 0) else panic("closing S1 would light F")

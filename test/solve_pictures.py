@@ -5,12 +5,15 @@ The circuit is read from where the lines and circles are. It's solved by loop cu
 program uses node voltages. Give a number to try more sheets of each level.
 """
 import itertools
+import math
 import os
 import re
 import subprocess
 import sys
 import xml.etree.ElementTree as xml
 from fractions import Fraction
+
+YELLOW, WHITE, ORANGE, GRAY = "#ffd84a", "#fff", "#d9530b", "#9aa0ae"
 
 
 def find(parent, name):
@@ -167,17 +170,50 @@ def mark_flow(card, parts, currents):
     """Checks that just the wires with current are marked, and that their arrows follow it."""
     for at, line in enumerate(find(card, "wire")):
         assert bool(find(line, "live")) == (currents[at] != 0)
-    assert find(card, "arrow")
+
+    # Each live part has one arrow, and a symbol has a lead on both sides.
+    live_symbols = sum(currents[name] != 0 for name in parts if isinstance(name, str))
+    assert len(find(card, "arrow")) == len(find(card, "live")) - live_symbols > 0
     for arrow in find(card, "arrow"):
         tip, left, right = [tuple(map(int, pair.split(","))) for pair in arrow.get("points").split()]
         tail = ((left[0] + right[0]) / 2, (left[1] + right[1]) / 2)
         [wire] = [name for name in parts if is_on(tip, *parts[name]) and is_on(tail, *parts[name])]
         start = parts[wire][0]
         assert (distance(start, tip) - distance(start, tail)) * currents[wire] > 0
+    halos = {point(halo, "cx", "cy"): int(halo.get("r")) for halo in find(card, "halo")}
+    sizes = []
     for circle in find(find(card, "diagram")[0], "bulb"):
         center = point(circle, "cx", "cy")
         [bulb] = [name for name in parts if is_on(center, *parts[name])]
-        assert bool(find(circle, "glowing")) == (currents[bulb] != 0)
+        assert bool(find(circle, "glowing")) == (center in halos) == (currents[bulb] != 0)
+        if center in halos:
+            assert halos[center] > int(circle.get("r"))
+            sizes.append((abs(currents[bulb]), halos[center]))
+
+    # Halos are rounded to whole pixels, so close currents may have the same size.
+    for (dim, small), (bright, large) in itertools.combinations(sorted(sizes), 2):
+        assert small < large if bright - dim >= Fraction(1, 8) else small <= large
+
+
+def mark_ranking(card, parts, answer, currents):
+    power = {name: current**2 for name, current in currents.items() if is_bulb(name)}
+    places = find(card, "place")
+    assert [texts(row)[1] for row in places] == sorted(power, key=lambda bulb: (-power[bulb], bulb))
+    heights = [int(row[0].get("y")) for row in places]
+    assert heights == sorted(set(heights))
+    headings = {shape.get("x"): shape.text for shape in find(card, "quiet")}
+    for row in places:
+        assert [headings[cell.get("x")] for cell in row[:4]] == ["Rank", "Bulb", "Current", "Brightness"]
+        rank, bulb, current, brightness = texts(row)
+        bars = [int(bar.get("width")) for bar in find(row, "bar")]
+        assert current == str(abs(currents[bulb]))
+        if power[bulb] == 0:
+            assert (rank, brightness, bars) == ("dark", why_dark(parts, answer, bulb), [])
+            reasons_seen.add(brightness)
+        else:
+            assert int(rank) == 1 + sum(other > power[bulb] for other in power.values())
+            assert brightness == str(power[bulb])
+            assert bars == [math.ceil(90 * power[bulb])]
 
 
 def mark_key(card, parts, answer):
@@ -185,18 +221,7 @@ def mark_key(card, parts, answer):
     assert set(re.findall(r"S\d", find(card, "answer")[0].text)) == answer
     currents = solve(parts, answer)
     mark_flow(card, parts, currents)
-
-    power = {name: current**2 for name, current in currents.items() if is_bulb(name)}
-    rows = [texts(place) for place in find(card, "place")]
-    assert [row[1] for row in rows] == sorted(power, key=lambda bulb: (-power[bulb], bulb))
-    for rank, bulb, current, brightness in rows:
-        assert current == str(abs(currents[bulb]))
-        if power[bulb] == 0:
-            assert (rank, brightness) == ("dark", why_dark(parts, answer, bulb))
-            reasons_seen.add(brightness)
-        else:
-            assert int(rank) == 1 + sum(other > power[bulb] for other in power.values())
-            assert brightness == str(power[bulb])
+    mark_ranking(card, parts, answer, currents)
 
     notes = " ".join(texts(card))
     bypass = re.search(r"If (S\d) were open, (.) would glow", notes)
@@ -219,18 +244,41 @@ def mark_key(card, parts, answer):
     assert all(int(shape.get("y")) < bottom - 4 for shape in card.iter() if shape.tag.endswith("text"))
 
 
+def look(page, shape, feature):
+    """Returns what the page's style gives a shape. A class beats a tag, and then the last rule wins."""
+    [style] = [part.text for part in page if part.tag.endswith("style")]
+    classes = ["." + name for name in shape.get("class").split()]
+    rules = re.findall(r"(\S+) \{(.*)\}", style)
+    bodies = [body for selector, body in rules if selector == shape.tag.split("}")[1]]
+    bodies += [body for selector, body in rules if selector in classes]
+    return re.findall(rf" {feature}: ([^; ]+)", " ".join(bodies))[-1]
+
+
+def mark_colors(page):
+    """Checks that the classes which the other checks read look as the pages say that they do."""
+    for bulb in find(page, "bulb"):
+        assert look(page, bulb, "fill") == (YELLOW if find(bulb, "glowing") else WHITE)
+    for live, idle in zip(find(page, "live"), find(page, "idle")):
+        assert (look(page, live, "stroke"), look(page, idle, "stroke")) == (ORANGE, GRAY)
+        assert float(look(page, live, "stroke-width")) > float(look(page, idle, "stroke-width"))
+
+
 def mark_files(level, first_seed, count):
     command = [os.environ["PROGRAM"], "out", "--level", level, "--seed", str(first_seed)]
     subprocess.run(command + ["--sheets", str(count)], check=True, stdout=subprocess.DEVNULL)
     for seed in range(first_seed, first_seed + count):
         name = f"out/{level}-{seed}"
         print(name)
-        puzzles = find(xml.parse(f"{name}-sheet.svg").getroot(), "puzzle")
-        keys = find(xml.parse(f"{name}-key.svg").getroot(), "puzzle")
+        pages = [xml.parse(f"{name}-{kind}.svg").getroot() for kind in ("sheet", "key")]
+        for page in pages:
+            assert f"The Pedal Picture House, sheet {level}-{seed}" in texts(page)
+            mark_colors(page)
+        puzzles, keys = [find(page, "puzzle") for page in pages]
         with open(f"{name}-currents.txt") as listing:
             tables = re.split(r"Puzzle \d", listing.read())[1:]
         assert len(puzzles) == len(keys) == len(tables) == 3
-        for puzzle, key, table in zip(puzzles, keys, tables):
+        for number, (puzzle, key, table) in enumerate(zip(puzzles, keys, tables), 1):
+            assert texts(puzzle)[0] == texts(key)[0] and texts(key)[0].startswith(f"{number}. ")
             mark_key(key, *mark_sheet(puzzle, table))
 
 
