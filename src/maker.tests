@@ -3,6 +3,10 @@ import ./samples { bulb, circuit_of, switch, wire }
 
 fn survey_of(parts: [Part]) -> Survey { Survey(circuit_of(parts)) }
 
+fn board_of(parts: [Part]) -> Board {
+  Board { circuit: circuit_of(parts), points: [], width: 0, height: 0 }
+}
+
 test "every sheet has three different puzzles, and teaches both lessons" {
   made = make_exercises(each(Difficulty.all), each(0..5))
   expect made.size == 3
@@ -20,6 +24,37 @@ test "every sheet has three different puzzles, and teaches both lessons" {
 test "a seed repeats its puzzles, and another seed doesn't" {
   expect make_exercises(:easy, 1) == make_exercises(:easy, 1)
   expect make_exercises(:easy, 1) != make_exercises(:easy, 2)
+}
+
+fn different_currents(puzzle: Puzzle) -> Int {
+  sizes = puzzle.circuit().bulbs().map(bulb => puzzle.flow().currents[bulb].abs())
+  Set.of(sizes.filter(size => size != 0)).size
+}
+
+test "of a circuit's suitable goals, one with the most different brightnesses is chosen" {
+  var duller_count = 0
+  for seed in 0..8 {
+    for at, exercise in make_exercises(:medium, seed) {
+      chosen = exercise.puzzle
+      for answer in 1..chosen.survey.flows.size - 1 {
+        rival = Puzzle.with_answer(chosen.survey, answer) else continue
+        if not is_good_goal(rival, lineup(:medium)[at].1) { continue }
+        expect different_currents(rival) <= different_currents(chosen)
+        if different_currents(rival) < different_currents(chosen) { duller_count += 1 }
+      }
+    }
+  }
+
+  // Some circuit has to offer a choice, or the test shows nothing.
+  expect duller_count > 0
+}
+
+test "plain wires may not make a loop, or join the terminals or the ends of a part" {
+  tidy = [bulb(0, 2), wire(2, 3), bulb(3, 1), switch(0, 2, 1)]
+  expect not has_idle_wiring(board_of(tidy))
+  expect has_idle_wiring(
+    board_of(tidy + [each(wire(3, 2), wire(0, 1), wire(0, 3), bulb(2, 3), switch(1, 2, 3))])
+  )
 }
 
 test "dull circuits are turned down" {

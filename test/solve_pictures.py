@@ -14,6 +14,7 @@ import xml.etree.ElementTree as xml
 from fractions import Fraction
 
 YELLOW, WHITE, ORANGE, GRAY = "#ffd84a", "#fff", "#d9530b", "#9aa0ae"
+BULBS_AND_SWITCHES = {"Easy": (4, 3), "Medium": (5, 4), "Hard": (6, 5)}
 
 
 def find(parent, name):
@@ -135,6 +136,44 @@ def why_dark(parts, closed, bulb):
     return "bypassed" if solve(parts, closed, uneven)[bulb] != 0 else "cut off"
 
 
+def ideas(parts, closed):
+    """Returns which of the two ideas there are to notice in a setting."""
+    currents, found = solve(parts, closed), set()
+    for switch in closed:
+        woken = lit(solve(parts, closed - {switch})) - lit(currents)
+        if any(why_dark(parts, closed, bulb) == "bypassed" for bulb in woken):
+            found.add("Bypass")
+    for trunk in lit(currents):
+        unscrewed = {name: pair for name, pair in parts.items() if name != trunk}
+        shares = [abs(currents[bulb]) for bulb in lit(currents) - lit(solve(unscrewed, closed))]
+        for count in range(2, len(shares)):
+            if abs(currents[trunk]) in map(sum, itertools.combinations(shares, count)):
+                found.add("Shared path")
+    return found
+
+
+def mark_choice(parts, answer, survey):
+    """Checks NOTES.md's rules for circuits and goals. `survey` has each setting's currents."""
+    bulbs, switches = set(filter(is_bulb, parts)), set(filter(is_switch, parts))
+    lights = {closed: lit(currents or {}) for closed, currents in survey.items()}
+    histories = {tuple(bulb in glowing for glowing in lights.values()) for bulb in bulbs}
+    assert len(histories) == len(bulbs) and all(map(any, histories)), "a bulb is dull"
+    for switch in switches:
+        assert {switch in closed for closed in lights if lights[closed]} == {True, False}
+
+    def is_fair(closed):
+        is_unique = list(lights.values()).count(lights[closed]) == 1
+        return is_unique and 2 <= len(lights[closed]) < len(bulbs) and set() < closed < switches
+
+    def levels(closed):
+        return len({abs(survey[closed][bulb]) for bulb in lights[closed]})
+
+    taught = ideas(parts, answer)
+    assert is_fair(answer) and taught
+    for rival in filter(is_fair, survey):
+        assert levels(rival) <= levels(answer) or not taught <= ideas(parts, rival), "a better goal"
+
+
 def mark_sheet(card, table):
     """Checks the puzzle against its table of currents, and returns its parts and its one answer."""
     parts, drawn_closed = read_diagram(card)
@@ -147,12 +186,13 @@ def mark_sheet(card, table):
         assert texts(row)[2] == ("must glow" if find(icon, "glowing") else "must be dark")
     switches = sorted(filter(is_switch, parts))
     assert [choice.text for choice in find(card, "choice")] == switches
+    assert (len(wishes), len(switches)) == BULBS_AND_SWITCHES[texts(card)[1]]
 
-    expected, answers = [switches + sorted(wishes)], []
+    expected, answers, survey = [switches + sorted(wishes)], [], {}
     for backward in itertools.product(["open", "closed"], repeat=len(switches)):
         row = list(reversed(backward))
-        closed = {name for name, position in zip(switches, row) if position == "closed"}
-        currents = solve(parts, closed)
+        closed = frozenset(name for name, position in zip(switches, row) if position == "closed")
+        currents = survey[closed] = solve(parts, closed)
         if currents is None:
             row += ["short", "circuit"]
         else:
@@ -163,6 +203,7 @@ def mark_sheet(card, table):
         expected.append(row)
     assert [line.split() for line in table.strip().splitlines()] == expected
     [answer] = answers
+    mark_choice(parts, answer, survey)
     return parts, answer
 
 
@@ -227,9 +268,11 @@ def mark_key(card, parts, answer):
     bypass = re.search(r"If (S\d) were open, (.) would glow", notes)
     sharing = re.search(r"path: (.*) can only complete a loop through (.), so it carries (.*)\.", notes)
     assert bypass or sharing, "there's nothing to notice"
+    assert set(re.findall("(Bypass|Shared path):", notes)) == ideas(parts, answer)
     if bypass:
         switch, bulb = bypass.groups()
         assert switch in answer and bulb in lit(solve(parts, answer - {switch})) - lit(currents)
+        assert f"Bypass: {bulb} is on a loop" in notes and why_dark(parts, answer, bulb) == "bypassed"
     if sharing:
         branches, trunk = re.findall("[A-F]", sharing[1]), sharing[2]
         shares = [abs(currents[bulb]) for bulb in branches]
@@ -277,6 +320,10 @@ def mark_files(level, first_seed, count):
         with open(f"{name}-currents.txt") as listing:
             tables = re.split(r"Puzzle \d", listing.read())[1:]
         assert len(puzzles) == len(keys) == len(tables) == 3
+        levels = ["Easy", "Medium", "Hard"] if level == "mixed" else [level.title()] * 3
+        assert [texts(puzzle)[1] for puzzle in puzzles] == levels
+        notes = " ".join(note for key in keys for note in texts(key))
+        assert "Bypass:" in notes and "Shared path:" in notes
         for number, (puzzle, key, table) in enumerate(zip(puzzles, keys, tables), 1):
             assert texts(puzzle)[0] == texts(key)[0] and texts(key)[0].startswith(f"{number}. ")
             mark_key(key, *mark_sheet(puzzle, table))
