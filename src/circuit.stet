@@ -20,6 +20,13 @@ pub data Circuit { node_count: Size, switch_count: SwitchCount, parts: List<Part
     every part in parts { part.from < node_count and part.to < node_count },
     every part in parts {
       if part.kind is :switch(number) { number < switch_count }
+    },
+    // Each number has a switch, and no two switches move together.
+    every number in 0..switch_count { parts.any(part => part.kind == :switch(number)) },
+    every at, part in parts {
+      if part.kind is :switch(_) {
+        every earlier in 0..at { parts[earlier].kind != part.kind }
+      }
     }
 
 // How a part behaves once the switches are set.
