@@ -11,7 +11,11 @@ pub fn Fraction.new(top: Int, bottom: Int) -> Fraction {
   Fraction { top: top / common, bottom: bottom / common }
 }
 
-pub fn Fraction.squared(self) -> Fraction { Fraction(@top * @top, @bottom * @bottom) }
+pub fn Fraction.squared(self) -> Fraction {
+  claim result.top * (@bottom * @bottom) == (@top * @top) * result.bottom
+
+  Fraction(@top * @top, @bottom * @bottom)
+}
 
 pub Fraction is Shown {
   fn text(self) -> Text {

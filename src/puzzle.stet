@@ -54,6 +54,11 @@ pub type Puzzle {
 pub fn Puzzle.with_answer(survey: Survey, answer: Setting) -> Puzzle? {
   require answer < survey.flows.size
   claim if result is some(puzzle) { puzzle.survey == survey and puzzle.answer == answer }
+  claim if result is none {
+    survey.flows[answer].is_short() or any other in 0..survey.flows.size {
+      other != answer and shows(survey.circuit, survey.flows[other], survey.lights(answer))
+    }
+  }
 
   if survey.flows[answer].is_short() { return none }
   goal = survey.lights(answer)
@@ -68,9 +73,31 @@ pub fn Puzzle.circuit(self) -> read Circuit { @survey.circuit }
 
 pub fn Puzzle.flow(self) -> read Flow { @survey.flows[@answer] }
 
-pub fn Puzzle.glowing_bulbs(self) -> List<Size> { @circuit().bulbs().filter(bulb => @goal[bulb]) }
+// Whether the part is a bulb, and has a current in the answer.
+pub spec fn Puzzle.glows(self, part: Int) -> Bool {
+  0 <= part < @circuit().parts.size
+    and @circuit().parts[part].kind is :bulb
+    and @flow().currents[part] != 0
+}
 
-pub fn Puzzle.dark_bulbs(self) -> List<Size> { @circuit().bulbs().filter(bulb => not @goal[bulb]) }
+pub spec fn Puzzle.is_dark(self, part: Int) -> Bool {
+  0 <= part < @circuit().parts.size
+    and @circuit().parts[part].kind is :bulb
+    and @flow().currents[part] == 0
+}
+
+pub fn Puzzle.glowing_bulbs(self) -> List<Size> {
+  claim every part: Size { result.has(part) == @glows(part) }
+  claim result.all_distinct(bulb => bulb)
+
+  @circuit().bulbs().filter(bulb => @goal[bulb])
+}
+
+pub fn Puzzle.dark_bulbs(self) -> List<Size> {
+  claim every part: Size { result.has(part) == @is_dark(part) }
+
+  @circuit().bulbs().filter(bulb => not @goal[bulb])
+}
 
 // A bulb's brightness is the power that it takes, which is its current squared.
 spec fn is_brighter(flow: Flow, a: Size, b: Size) -> Bool {
