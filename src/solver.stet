@@ -1,5 +1,5 @@
 // Works out the exact current in every part of a circuit, for one setting of its switches.
-import ./circuit { Circuit, Setting, minus, plus }
+import ./circuit { Circuit, Part, Setting, minus, plus }
 import ./flow { Flow, is_solution }
 
 pub fn solve(circuit: Circuit, setting: Setting) -> Flow {
@@ -18,9 +18,38 @@ pub fn solve(circuit: Circuit, setting: Setting) -> Flow {
   flow
 }
 
+// Whether the values are the same at both ends of every wire and closed switch, as voltages are.
+pub spec fn is_level(circuit: Circuit, setting: Setting, values: [Int]) -> Bool {
+  values.size == circuit.node_count and every part in circuit.parts {
+    if part.role(setting) is :conductor { values[part.from] == values[part.to] }
+  }
+}
+
+// Whether each node has the number of the lowest one that wires and closed switches join it to.
+// Two nodes are joined if those alone force them to have one voltage.
+pub spec fn names_islands(circuit: Circuit, setting: Setting, island: [Size]) -> Bool {
+  island.size == circuit.node_count
+    and every part in circuit.parts {
+      if part.role(setting) is :conductor { island[part.from] == island[part.to] }
+    }
+    and joins_no_more(circuit, setting, island)
+}
+
+pub spec fn joins_no_more(circuit: Circuit, setting: Setting, island: [Size]) -> Bool {
+  island.size == circuit.node_count
+    and every node in 0..island.size { island[node] <= node }
+    and every volts: List<Int> {
+      if is_level(circuit, setting, volts) {
+        every node in 0..island.size { volts[island[node]] == volts[node] }
+      }
+    }
+}
+
 // Returns a number for each node, which is the same for nodes that wires and closed switches join.
 // It's the lowest of those nodes, so each terminal keeps its own unless the generator is shorted.
 pub fn joined_nodes(circuit: Circuit, setting: Setting) -> List<Size> {
+  claim names_islands(circuit, setting, result)
+
   find_islands(circuit, setting).root
 }
 
@@ -32,14 +61,28 @@ data Islands { root: List<Size>, branches: List<Branch> }
 data Branch { part: Size, parent: Size, child: Size }
 
 fn find_islands(circuit: Circuit, setting: Setting) -> Islands {
+  claim names_islands(circuit, setting, result.root)
+
   var root = List<Size>.filled_by(circuit.node_count, node => node)
   var is_seen = List.filled(circuit.node_count, false), branches = List<Branch>()
   for start in 0..circuit.node_count {
+    invariant is_search(circuit, setting, root, is_seen, start, [])
+
     if is_seen[start] { continue }
     is_seen[start] = true
     var waiting: List<Size> = [start]
     while waiting.pop() is some(parent) {
+      invariant is_search(circuit, setting, root, is_seen, start, waiting) and is_seen[start]
+      invariant root[start] == start
+
       for at, part in circuit.parts {
+        invariant is_search(circuit, setting, root, is_seen, start, waiting + [parent])
+          and is_seen[start]
+        invariant root[start] == start
+        invariant every done in circuit.parts[..at] {
+          is_followed(done, setting, root, is_seen, parent)
+        }
+
         child = part.other_end(parent) else continue
         if is_seen[child] or part.role(setting) is not :conductor { continue }
         is_seen[child] = true
@@ -51,6 +94,43 @@ fn find_islands(circuit: Circuit, setting: Setting) -> Islands {
   }
 
   Islands { root, branches }
+}
+
+// What holds while the island of `start` grows: only the `waiting` nodes have parts left to follow.
+spec fn is_search(
+  circuit: Circuit,
+  setting: Setting,
+  root: [Size],
+  is_seen: [Bool],
+  start: Int,
+  waiting: [Size],
+) -> Bool {
+  joins_no_more(circuit, setting, root)
+    and is_seen.size == root.size
+    and every node in 0..root.size { is_seen[node] or (node >= start and root[node] == node) }
+    and every node in waiting { node < root.size and is_seen[node] and root[node] == start }
+    and every node in 0..root.size {
+      if is_seen[node] and not waiting.has(node) {
+        every part in circuit.parts { is_followed(part, setting, root, is_seen, node) }
+      }
+    }
+}
+
+// If the part conducts and touches the node, then both its ends are in the node's island.
+spec fn is_followed(
+  part: Part,
+  setting: Setting,
+  root: [Size],
+  is_seen: [Bool],
+  node: Int,
+) -> Bool {
+  require part.from < root.size, part.to < root.size, is_seen.size == root.size
+
+  if part.role(setting) is :conductor and (part.from == node or part.to == node) {
+    is_seen[part.from] and is_seen[part.to] and root[part.from] == root[part.to]
+  } else {
+    true
+  }
 }
 
 // Returns each node's voltage, as a numerator over the plus terminal's. This is nodal analysis:

@@ -1,4 +1,3 @@
-import ./circuit { Part }
 import ./samples { AnyPart, any_circuit, bridge, bulb, bypass, circuit_of, switch, wire }
 
 fn currents(parts: [Part], setting: Setting = 0) -> Text {
