@@ -9,9 +9,48 @@ pub type Darkness =
   | bypassed  // It's on such a loop, but conductors carry the current past it.
   | balanced  // It bridges two paths, at points that have the same voltage.
 
+// Parts to follow, one after another.
+pub spec data Route { parts: List<Size> }
+
+// Whether the route goes on from the last of the `visited` places to the minus terminal, without
+// crossing an open switch or coming to any place twice. `place` gives each node's place.
+pub spec fn leads_to_minus(puzzle: Puzzle, place: [Int], visited: [Int], route: [Size]) -> Bool {
+  require place.size == puzzle.circuit().node_count
+
+  here = visited.last() else return false
+  if here == minus or route.is_empty() { return here == minus and route.is_empty() }
+  part = puzzle.circuit().parts.get(route[0]) else return false
+  (from, to) = (place[part.from], place[part.to])
+  next = if here == from { to } else { from }
+  (here == from or here == to)
+    and part.role(puzzle.answer) is not :gap
+    and not visited.has(next)
+    and leads_to_minus(puzzle, place, visited + [next], route[1..])
+}
+
+pub spec fn has_loop(puzzle: Puzzle, bulb: Size, place: [Int]) -> Bool {
+  place.size == puzzle.circuit().node_count and any route: Route {
+    leads_to_minus(puzzle, place, [plus], route.parts) and route.parts.has(bulb)
+  }
+}
+
+// A bypassed bulb's loops are all lost when the nodes that conductors join count as one place.
+pub spec fn is_reason(puzzle: Puzzle, bulb: Size, darkness: Darkness) -> Bool {
+  circuit = puzzle.circuit()
+  if not has_loop(puzzle, bulb, range_list(0, circuit.node_count)) { return darkness is :cut_off }
+  any island: List<Size> {
+    solver.names_islands(circuit, puzzle.answer, island)
+      and darkness
+        == if has_loop(puzzle, bulb, island) { Darkness.balanced } else { Darkness.bypassed }
+  }
+}
+
 pub fn why_dark(puzzle: Puzzle, bulb: Size) -> Darkness {
+  claim is_reason(puzzle, bulb, result)
+
   circuit = puzzle.circuit()
   separate_nodes = List<Size>.filled_by(circuit.node_count, node => node)
+  prove separate_nodes == range_list(0, circuit.node_count)
   if not is_on_loop(puzzle, bulb, separate_nodes) { return :cut_off }
   if is_on_loop(puzzle, bulb, solver.joined_nodes(circuit, puzzle.answer)) {
     :balanced
@@ -23,6 +62,9 @@ pub fn why_dark(puzzle: Puzzle, bulb: Size) -> Darkness {
 // Whether a way from plus to minus passes through the bulb, and visits no place twice. Nodes with
 // the same number in `place` count as one place.
 fn is_on_loop(puzzle: Puzzle, bulb: Size, place: [Size]) -> Bool {
+  require place.size == puzzle.circuit().node_count
+  claim result == has_loop(puzzle, bulb, place)
+
   var visited: List<Size> = [plus]
   reaches_minus(puzzle, some(bulb), place, edit visited)
 }
@@ -30,12 +72,26 @@ fn is_on_loop(puzzle: Puzzle, bulb: Size, place: [Size]) -> Bool {
 // Whether the way in `visited` can go on to the minus terminal, through the bulb that's still
 // needed.
 fn reaches_minus(puzzle: Puzzle, needed: Size?, place: [Size], edit visited: List<Size>) -> Bool {
+  require place.size == puzzle.circuit().node_count, visited.size > 0
+  claim result == any route: Route { completes(puzzle, needed, place, old visited, route.parts) }
+  claim result or visited == old visited
+
   here = visited[visited.size - 1]
+  prove if here == minus and needed is none {
+    completes(puzzle, needed, place, visited, Route { parts: [] }.parts)
+  }
+
   if here == minus { return needed is none }
   for at, part in puzzle.circuit().parts {
+    invariant visited == old visited
+    invariant every route: Route {
+      if completes(puzzle, needed, place, old visited, route.parts) { route.parts[0] >= at }
+    }
+
     if part.role(puzzle.answer) is :gap { continue }
     next = if place[part.from] == here { place[part.to] } else { place[part.from] }
     if (place[part.from] != here and place[part.to] != here) or visited.has(next) { continue }
+    proof first_step(puzzle, needed, place, visited, at, next)
     visited.push(next)
     if reaches_minus(puzzle, if needed == at { none } else { needed }, place, edit visited) {
       return true
@@ -45,6 +101,56 @@ fn reaches_minus(puzzle: Puzzle, needed: Size?, place: [Size], edit visited: Lis
   }
 
   false
+}
+
+spec fn completes(
+  puzzle: Puzzle,
+  needed: Size?,
+  place: [Int],
+  visited: [Int],
+  route: [Size],
+) -> Bool {
+  require place.size == puzzle.circuit().node_count
+
+  leads_to_minus(puzzle, place, visited, route) and if needed is some(bulb) { route.has(bulb) }
+}
+
+// The routes that start with part `at` are just those from its far end, with that part in front.
+proof fn first_step(
+  puzzle: Puzzle,
+  needed: Size?,
+  place: [Int],
+  visited: [Int],
+  at: Size,
+  next: Int,
+) {
+  require place.size == puzzle.circuit().node_count,
+    visited.size > 0,
+    at < puzzle.circuit().parts.size
+
+  spec part = puzzle.circuit().parts[at]
+  spec here = visited[visited.size - 1]
+  spec left = if needed == at { none } else { needed }
+
+  require here != minus, part.role(puzzle.answer) is not :gap, not visited.has(next)
+  require (here, next) == (place[part.from], place[part.to])
+    or (next, here) == (place[part.from], place[part.to])
+
+  claim every rest: Route {
+    if completes(puzzle, left, place, visited + [next], rest.parts) {
+      any route: Route { completes(puzzle, needed, place, visited, route.parts) }
+    }
+  } by {
+    prove completes(puzzle, needed, place, visited, Route { parts: [at] + rest.parts }.parts)
+  }
+
+  claim every route: Route {
+    if completes(puzzle, needed, place, visited, route.parts) and route.parts[0] == at {
+      any rest: Route { completes(puzzle, left, place, visited + [next], rest.parts) }
+    }
+  } by {
+    prove completes(puzzle, left, place, visited + [next], Route { parts: route.parts[1..] }.parts)
+  }
 }
 
 // A bulb that the goal wants dark, and that only a closed switch keeps dark.
