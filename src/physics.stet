@@ -28,6 +28,54 @@ pub proof fn the_answer_is_safe(puzzle: Puzzle, flow: Flow) {
   reciprocity(puzzle.survey.circuit, puzzle.answer, puzzle.survey.flows[puzzle.answer], flow)
 }
 
+// Whether `other` is the circuit with both ends of a bulb on one node, where it joins nothing.
+pub spec fn is_unscrewed(circuit: Circuit, bulb: Size, other: Circuit) -> Bool {
+  circuit.parts.get(bulb) is some(part)
+    and part.kind is :bulb
+    and other.node_count == circuit.node_count
+    and other.parts == circuit.parts.with_item_at(bulb, Part { ..part, to: part.from })
+}
+
+// The answer is still safe with a bulb unscrewed, since a short circuit passes through no bulb.
+pub proof fn unscrewing_is_safe(puzzle: Puzzle, bulb: Size, other: Circuit, flow: Flow) {
+  require is_unscrewed(puzzle.survey.circuit, bulb, other), obeys_laws(other, puzzle.answer, flow)
+  claim if flow.is_short() { flow.supply == 0 }
+
+  if flow.is_short() {
+    circuit = puzzle.survey.circuit
+    count = other.parts.size
+    a_short_is_dark(other, puzzle.answer, flow)
+    prove every node in 0..circuit.node_count {
+      outflow(circuit.parts, flow.currents, count, node)
+        == outflow(other.parts, flow.currents, count, node)
+    } by {
+      idle_part_can_move(circuit.parts, other.parts, flow.currents, count, node)
+    }
+
+    the_answer_is_safe(puzzle, Flow { ..flow, volts: flow.volts.map(_ => 0) })
+  }
+}
+
+// No bulb glows while the generator is shorted.
+pub proof fn a_short_is_dark(circuit: Circuit, setting: Setting, flow: Flow) {
+  require obeys_laws(circuit, setting, flow), flow.is_short()
+  claim every at, part in circuit.parts {
+    if part.kind is :bulb { flow.currents[at] == 0 }
+  }
+
+  power_balance(circuit, setting, flow, flow)
+  expand_squares(circuit.parts, flow.currents, flow.currents, 1, 0, circuit.parts.size)
+  zero_squares(circuit.parts, flow.currents, flow.currents, 1, 0, circuit.parts.size)
+}
+
+proof fn idle_part_can_move(parts: [Part], moved: [Part], currents: [Int], count: Int, node: Int) {
+  require 0 <= count <= parts.size, parts.size == moved.size == currents.size
+  require every at in 0..count { parts[at] == moved[at] or currents[at] == 0 }
+  claim outflow(parts, currents, count, node) == outflow(moved, currents, count, node)
+
+  if count > 0 { idle_part_can_move(parts, moved, currents, count - 1, node) }
+}
+
 // Two lawful flows give each bulb the same current, as a fraction of their drives.
 pub proof fn currents_are_unique(circuit: Circuit, setting: Setting, a: Flow, b: Flow) {
   require obeys_laws(circuit, setting, a), obeys_laws(circuit, setting, b)
