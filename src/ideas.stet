@@ -195,6 +195,10 @@ pub fn find_bypass(puzzle: Puzzle, bulb: Size) -> Bypass? {
   none
 }
 
+pub spec fn has_bypass(puzzle: Puzzle) -> Bool {
+  any bypass: Bypass { is_bypass(puzzle, bypass) }
+}
+
 pub fn bypasses(puzzle: Puzzle) -> List<Bypass> {
   claim every bypass in result { is_bypass(puzzle, bypass) }
 
@@ -235,6 +239,10 @@ pub spec fn runs_without(puzzle: Puzzle, bulb: Size, flow: Flow) -> Bool {
   flow.volts[plus] > flow.volts[minus] and any other: Circuit {
     physics.is_unscrewed(puzzle.circuit(), bulb, other) and obeys_laws(other, puzzle.answer, flow)
   }
+}
+
+pub spec fn has_shared_path(puzzle: Puzzle) -> Bool {
+  any path: SharedPath { is_shared_path(puzzle, path) }
 }
 
 pub fn shared_paths(puzzle: Puzzle) -> List<SharedPath> {

@@ -3,7 +3,7 @@ import cli
 import io
 import ./key { key }
 import ./listing { listing }
-import ./maker { Difficulty, make_exercises }
+import ./maker { Difficulty, is_good_sheet, make_exercises }
 import ./sheet { sheet }
 
 // Makes printable puzzles that ask which switches to close so that the right bulbs glow.
@@ -18,6 +18,9 @@ type Seed = u32
 type SheetCount = u32 where it >= 1, "must be at least 1"
 
 Options is cli.Cli { folder as "FOLDER", level as "--level" }
+
+// No sheet is drawn unless every goal on it depends on a bypassed bulb or a shared path.
+claim before sheet(_, exercises) { is_good_sheet(exercises) }
 
 // A sheet's name decides all that's on it, so a later run can't leave a sheet with another's key.
 fn save_sheet(folder: Path, level: Difficulty, seed: Int) {

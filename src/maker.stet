@@ -29,10 +29,43 @@ table lineup(difficulty: Difficulty) -> [(Level, Lesson); 3] {
   :hard   => [(:hard, :bypass), (:hard, :shared_path), (:hard, :both)]
 }
 
+// At least two bulbs glow, and at least one is dark.
+pub spec fn is_mixed_goal(puzzle: Puzzle) -> Bool {
+  any a: Size {
+    any b: Size { a != b and puzzle.glows(a) and puzzle.glows(b) }
+  } and any bulb: Size { puzzle.is_dark(bulb) }
+}
+
+// The first setting has every switch open, and the last has every switch closed.
+pub spec fn is_worth_asking(puzzle: Puzzle) -> Bool {
+  (ideas.has_bypass(puzzle) or ideas.has_shared_path(puzzle))
+    and is_mixed_goal(puzzle)
+    and 0 < puzzle.answer < puzzle.circuit().setting_count() - 1
+}
+
+pub spec fn is_good_sheet(exercises: [Exercise]) -> Bool {
+  exercises.size == 3
+    and every exercise in exercises { is_worth_asking(exercise.puzzle) }
+    and any exercise in exercises { ideas.has_bypass(exercise.puzzle) }
+    and any exercise in exercises { ideas.has_shared_path(exercise.puzzle) }
+}
+
+spec fn has_lesson(puzzle: Puzzle, lesson: Lesson) -> Bool {
+  (lesson is :shared_path or ideas.has_bypass(puzzle))
+    and (lesson is :bypass or ideas.has_shared_path(puzzle))
+}
+
 pub fn make_exercises(difficulty: Difficulty, seed: Int) -> List<Exercise> {
+  claim is_good_sheet(result)
+
   var rng = random.stream(seed, Int(difficulty)), made = List<Exercise>()
   evening = rng.sample(Scene.all, 3).sorted_by(scene => Int(scene))
   for at, (level, lesson) in lineup(difficulty) {
+    invariant made.size == at
+    invariant every done, exercise in made {
+      is_worth_asking(exercise.puzzle) and has_lesson(exercise.puzzle, lineup(difficulty)[done].1)
+    }
+
     loop {
       board = random_board(level.plan, edit rng) else continue
       puzzle = choose_puzzle(board, lesson, edit rng) else continue
@@ -47,6 +80,8 @@ pub fn make_exercises(difficulty: Difficulty, seed: Int) -> List<Exercise> {
 
 // Returns one of the board's best goals that teach the lesson, or none if it has none.
 fn choose_puzzle(board: Board, lesson: Lesson, edit rng: random.Rng) -> Puzzle? {
+  claim if result is some(puzzle) { is_worth_asking(puzzle) and has_lesson(puzzle, lesson) }
+
   if has_idle_wiring(board) { return none }
   survey = Survey(board.circuit)
   if not is_lively(survey) { return none }
@@ -54,6 +89,8 @@ fn choose_puzzle(board: Board, lesson: Lesson, edit rng: random.Rng) -> Puzzle? 
   // The sheet draws every switch open, and a pupil's first guess is to close them all.
   var puzzles = List<Puzzle>()
   for answer in 1..survey.flows.size - 1 {
+    invariant every puzzle in puzzles { is_worth_asking(puzzle) and has_lesson(puzzle, lesson) }
+
     puzzle = Puzzle.with_answer(survey, answer) else continue
     if is_good_goal(puzzle, lesson) { puzzles.push(puzzle) }
   }
@@ -96,12 +133,18 @@ fn is_lively(survey: Survey) -> Bool {
 }
 
 fn is_good_goal(puzzle: Puzzle, lesson: Lesson) -> Bool {
-  puzzle.glowing_bulbs().size >= 2
-    and not puzzle.dark_bulbs().is_empty()
-    and teaches(puzzle, lesson)
+  claim if result { is_mixed_goal(puzzle) and has_lesson(puzzle, lesson) }
+
+  glowing = puzzle.glowing_bulbs()
+  dark = puzzle.dark_bulbs()
+  if glowing.size < 2 or dark.is_empty() { return false }
+  prove puzzle.glows(glowing[0]) and puzzle.glows(glowing[1]) and puzzle.is_dark(dark[0])
+  teaches(puzzle, lesson)
 }
 
 fn teaches(puzzle: Puzzle, lesson: Lesson) -> Bool {
+  claim if result { has_lesson(puzzle, lesson) }
+
   has_bypass = not ideas.bypasses(puzzle).is_empty()
   has_shared_path = not ideas.shared_paths(puzzle).is_empty()
   match lesson {
