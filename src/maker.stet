@@ -81,6 +81,13 @@ pub fn make_exercises(difficulty: Difficulty, seed: Int) -> List<Exercise> {
 // Returns one of the board's best goals that teach the lesson, or none if it has none.
 fn choose_puzzle(board: Board, lesson: Lesson, edit rng: random.Rng) -> Puzzle? {
   claim if result is some(puzzle) { is_worth_asking(puzzle) and has_lesson(puzzle, lesson) }
+  claim if result is some(puzzle) {
+    every answer in 1..puzzle.survey.flows.size - 1 {
+      if Puzzle.with_answer(puzzle.survey, answer) is some(rival) and is_good_goal(rival, lesson) {
+        brightness_levels(rival) <= brightness_levels(puzzle)
+      }
+    }
+  }
 
   if has_idle_wiring(board) { return none }
   survey = Survey(board.circuit)
@@ -90,6 +97,13 @@ fn choose_puzzle(board: Board, lesson: Lesson, edit rng: random.Rng) -> Puzzle? 
   var puzzles = List<Puzzle>()
   for answer in 1..survey.flows.size - 1 {
     invariant every puzzle in puzzles { is_worth_asking(puzzle) and has_lesson(puzzle, lesson) }
+
+    invariant every puzzle in puzzles { puzzle.survey == survey }
+    invariant every tried in 1..answer {
+      if Puzzle.with_answer(survey, tried) is some(rival) and is_good_goal(rival, lesson) {
+        puzzles.has(rival)
+      }
+    }
 
     puzzle = Puzzle.with_answer(survey, answer) else continue
     if is_good_goal(puzzle, lesson) { puzzles.push(puzzle) }
