@@ -1,5 +1,5 @@
 // These tests run the real main on a simulated machine.
-import server/scenarios { CommandResult, read_file, run_command }
+import server/scenarios { CommandResult, read_file, run_command, write_file }
 
 fn with_tool(scene: fn()) {
   scenarios.run(main, autostart: false, files: [("taken", "")], scene)
@@ -35,9 +35,43 @@ test "without a seed, the file's name says which was used" with scenarios {
   })
 }
 
+test "runs without a seed don't all make the same sheet" with scenarios {
+  with_tool(() => {
+    expect Set.of(List.filled_by(3, _ => run_command("out --level easy").stdout)).size > 1
+  })
+}
+
+// A teacher may print a sheet now and its key much later, so a number has to keep its meaning.
+test "a level and a number give the puzzles that they always have" with scenarios {
+  with_tool(() => {
+    expect run_command("out --seed 7").exit_code == 0
+    table = read_file("out/mixed-7-currents.txt") else panic("the table wasn't saved")
+    answers = table.lines().filter(line => line.ends_with("<- answer"))
+    expect answers.map(line => line.words().list().join(" ")) == [
+      "closed open open 0 0 1/2 1/2 <- answer",
+      "closed closed open closed 1 0 1/3 1/3 2/3 <- answer",
+      "closed open closed closed open 2/5 1/5 1/5 0 2/5 0 <- answer",
+    ]
+  })
+}
+
+test "a file of the same name is replaced, and others are left alone" with scenarios {
+  with_tool(() => {
+    expect run_command("fresh --seed 7").exit_code == 0
+    name = "mixed-7-{each("sheet.svg", "key.svg", "currents.txt")}"
+    write_file("out/{name}", "stale")
+    write_file("out/register.txt", "mine")
+    expect run_command("out --seed 7") == CommandResult { stdout: saved("mixed-7") }
+    expect read_file("out/{name}") == read_file("fresh/{name}")
+    expect read_file("out/register.txt") == some("mine")
+  })
+}
+
 test "a wrong command line exits with 2" with scenarios {
   with_tool(() => {
-    result = run_command(each("", "out --sheets 0", "out --seed -1", "out --level silly"))
+    result = run_command(
+      each("", "out --sheets 0", "out --seed -1", "out --seed 4294967296", "out --level silly")
+    )
     expect result.exit_code == 2 and result.stdout == ""
   })
 }
@@ -46,5 +80,14 @@ test "a folder that can't be made exits with 1" with scenarios {
   with_tool(() => {
     result = run_command("taken")
     expect result.exit_code == 1 and result.stderr.starts_with("bulbs: ") and result.stdout == ""
+  })
+}
+
+test "a file that can't be saved exits with 1, and isn't listed" with scenarios {
+  with_tool(() => {
+    write_file("out/mixed-7-key.svg/in-the-way", "")
+    result = run_command("out --seed 7")
+    expect result.exit_code == 1 and result.stderr.starts_with("bulbs: ")
+    expect result.stdout == "out/mixed-7-sheet.svg\n"
   })
 }

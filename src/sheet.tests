@@ -6,6 +6,7 @@ test "the sheet states its assumptions and every goal, and shows no current" {
   drawn = sheet("test", exercises)
   expect drawn.contains("Wires are ideal") and drawn.contains("equal fixed resistances")
   expect drawn.contains("dark only when its current is exactly zero")
+  expect drawn.contains("Never short the generator")
   expect drawn.count("must glow") == exercises.sum(one => one.puzzle.glowing_bulbs().size)
   expect drawn.count("must be dark") == exercises.sum(one => one.puzzle.dark_bulbs().size)
   expect drawn.count("'tick'") == exercises.sum(one => one.level.plan.switches)
