@@ -51,7 +51,6 @@ pub fn why_dark(puzzle: Puzzle, bulb: Size) -> Darkness {
 
   circuit = puzzle.circuit()
   separate_nodes = List<Size>.filled_by(circuit.node_count, node => node)
-  prove separate_nodes == range_list(0, circuit.node_count)
   if not is_on_loop(puzzle, bulb, separate_nodes) { return :cut_off }
   if is_on_loop(puzzle, bulb, solver.joined_nodes(circuit, puzzle.answer)) {
     :balanced
@@ -149,8 +148,6 @@ proof fn first_step(
     if completes(puzzle, needed, place, visited, route.parts) and route.parts[0] == at {
       any rest: Route { completes(puzzle, left, place, visited + [next], rest.parts) }
     }
-  } by {
-    prove completes(puzzle, left, place, visited + [next], Route { parts: route.parts[1..] }.parts)
   }
 }
 
@@ -255,8 +252,6 @@ pub fn shared_paths(puzzle: Puzzle) -> List<SharedPath> {
     invariant every path in found { is_shared_path(puzzle, path) }
 
     for end in [circuit.parts[trunk].from, circuit.parts[trunk].to] {
-      invariant every path in found { is_shared_path(puzzle, path) }
-
       if path_forking_at(puzzle, island, trunk, island[end]) is some(path) { found.push(path) }
     }
   }

@@ -42,15 +42,7 @@ pub proof fn unscrewing_is_safe(puzzle: Puzzle, bulb: Size, other: Circuit, flow
   claim if flow.is_short() { flow.supply == 0 }
 
   if flow.is_short() {
-    circuit = puzzle.survey.circuit
-    count = other.parts.size
     a_short_is_dark(other, puzzle.answer, flow)
-    prove every node in 0..circuit.node_count {
-      outflow(circuit.parts, flow.currents, count, node)
-        == outflow(other.parts, flow.currents, count, node)
-    } by {
-      idle_part_can_move(circuit.parts, other.parts, flow.currents, count, node)
-    }
 
     the_answer_is_safe(puzzle, Flow { ..flow, volts: flow.volts.map(_ => 0) })
   }
@@ -63,17 +55,8 @@ pub proof fn a_short_is_dark(circuit: Circuit, setting: Setting, flow: Flow) {
     if part.kind is :bulb { flow.currents[at] == 0 }
   }
 
+  // The generator gives no power, so the squares of the bulbs' currents add up to nothing.
   power_balance(circuit, setting, flow, flow)
-  expand_squares(circuit.parts, flow.currents, flow.currents, 1, 0, circuit.parts.size)
-  zero_squares(circuit.parts, flow.currents, flow.currents, 1, 0, circuit.parts.size)
-}
-
-proof fn idle_part_can_move(parts: [Part], moved: [Part], currents: [Int], count: Int, node: Int) {
-  require 0 <= count <= parts.size, parts.size == moved.size == currents.size
-  require every at in 0..count { parts[at] == moved[at] or currents[at] == 0 }
-  claim outflow(parts, currents, count, node) == outflow(moved, currents, count, node)
-
-  if count > 0 { idle_part_can_move(parts, moved, currents, count - 1, node) }
 }
 
 // Two lawful flows give each bulb the same current, as a fraction of their drives.
@@ -83,6 +66,7 @@ pub proof fn currents_are_unique(circuit: Circuit, setting: Setting, a: Flow, b:
     if circuit.parts[at].kind is :bulb { a.currents[at] * drive(b) == b.currents[at] * drive(a) }
   }
 
+  // Each of the three sums in the expanded squares is a drive times a supply.
   power_balance(circuit, setting, a, a)
   power_balance(circuit, setting, b, b)
   reciprocity(circuit, setting, a, b)

@@ -27,8 +27,6 @@ pub proof fn no_way_has_two_numbers(circuit: Circuit, ticks: [Bool], a: Setting,
   require b < circuit.setting_count(), follows(circuit, b, ticks)
   claim a == b
 
-  prove every number in 0..circuit.switch_count { is_closed(a, number) == is_closed(b, number) }
-
   same_switches(a, b, circuit.switch_count)
 }
 
