@@ -15,6 +15,20 @@ test "the key gives the answer and explains both ideas" {
   ]
 }
 
+test "the key says how to read its arrows, numbers, ranks and reasons" {
+  expect key("test", []).contains(
+    each(
+      "follows the arrows from + to −",
+      "would have a current of 1 and a brightness of 1",
+      "which is its current squared",
+      "Equally bright bulbs share a rank",
+      "cut off if no complete loop passes through it",
+      "bypassed if wires carry the current past it",
+      "balanced if it bridges two paths",
+    )
+  )
+}
+
 fn cells(puzzle: Puzzle, bulb: Size) -> Text {
   row = ranking_row(puzzle, bulb, Spot { x: 0, y: 0 })
   texts = row.text().lines().filter_map(line => line.strip_suffix("</text>"))

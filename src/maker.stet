@@ -97,7 +97,6 @@ fn choose_puzzle(board: Board, lesson: Lesson, edit rng: random.Rng) -> Puzzle? 
   var puzzles = List<Puzzle>()
   for answer in 1..survey.flows.size - 1 {
     invariant every puzzle in puzzles { is_worth_asking(puzzle) and has_lesson(puzzle, lesson) }
-
     invariant every puzzle in puzzles { puzzle.survey == survey }
     invariant every tried in 1..answer {
       if Puzzle.with_answer(survey, tried) is some(rival) and is_good_goal(rival, lesson) {

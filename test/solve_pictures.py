@@ -75,6 +75,10 @@ def read_diagram(card):
         name = add(a, b)
         if ends(lever) == (a, b):
             closed.add(name)
+        else:
+            assert ends(lever)[0] == a and distance(ends(lever)[1], b) >= 10, "it looks closed"
+    minus, plus = parts["G"]
+    assert distance(labels["+"], plus) < distance(labels["+"], minus)
     return parts, closed
 
 
@@ -306,6 +310,20 @@ def mark_colors(page):
         assert float(look(page, live, "stroke-width")) > float(look(page, idle, "stroke-width"))
 
 
+def mark_layout(page):
+    """Checks that the cards are on the paper and apart, and that each holds its own diagram."""
+    bottom = 0
+    for frame in find(page, "rules") + find(page, "card"):
+        assert bottom < int(frame.get("y"))
+        bottom = int(frame.get("y")) + int(frame.get("height"))
+    assert bottom < int(page.get("viewBox").split()[3])
+    for card in find(page, "puzzle"):
+        [frame], [heading] = find(card, "card"), find(card, "heading")
+        left, top = point(frame, "x", "y")
+        for x, y in (tip for wire in find(card, "wire") for tip in ends(wire)):
+            assert left < x < int(heading.get("x")) and top < y < top + int(frame.get("height"))
+
+
 def mark_files(level, first_seed, count):
     command = [os.environ["PROGRAM"], "out", "--level", level, "--seed", str(first_seed)]
     subprocess.run(command + ["--sheets", str(count)], check=True, stdout=subprocess.DEVNULL)
@@ -316,6 +334,7 @@ def mark_files(level, first_seed, count):
         for page in pages:
             assert f"The Pedal Picture House, sheet {level}-{seed}" in texts(page)
             mark_colors(page)
+            mark_layout(page)
         puzzles, keys = [find(page, "puzzle") for page in pages]
         with open(f"{name}-currents.txt") as listing:
             tables = re.split(r"Puzzle \d", listing.read())[1:]
