@@ -25,22 +25,40 @@ sure to be safe: **a wrong setting may short the generator**, so look at the tab
 before you build a puzzle from real parts.
 
 ## What's proved
-These are about the circuit as the program holds it, with ideal wires and equal resistances.
+These are about the circuit as the program holds it, with ideal wires and equal resistances. The
+proofs stop before anything is drawn or written out, and don't show that a run finishes.
 - Exactly one setting lights the requested bulbs and no others, where a bulb is dark only when its
   current is exactly zero. That setting doesn't short the generator (src/puzzle.stet).
+- The settings that are tried are every way to set the switches, once each (src/settings.stet).
 - Ohm's and Kirchhoff's laws leave no choice about a bulb's current, so any correct working reaches
-  the same answer (src/physics.stet).
-- Reducing a current to a fraction keeps its exact size, and bulbs are ranked by the power that they
-  take, with equal ones sharing a rank.
+  the same answer. No bulb glows in a short circuit (src/physics.stet).
+- Every goal on a sheet has one of these two ideas, and every sheet has both (src/maker.stet and
+  src/ideas.stet). That a pupil has to notice them to solve it is a judgment, and isn't proved.
+  - A bypassed bulb is dark because wires carry the current past it, and not because it's cut off
+    or balanced. It would glow if one closed switch were opened.
+  - A shared path is a glowing bulb whose current is the sum of two or more others that it meets at
+    a fork. They would go dark if it were unscrewed.
+- Every goal has at least two glowing bulbs and a dark one, and its answer is neither the first
+  setting (all open) nor the last (all closed).
+- The program finds the right reason for each dark bulb: cut off, bypassed or balanced.
+- Reducing a current to a fraction, or squaring it, gives its exact size. Bulbs are ranked by the
+  power that they take, with equal ones sharing a rank.
+- Of a circuit's goals that the search finds suitable, it chooses one for which it counts the most
+  brightnesses. The counting, and that it overlooks no suitable goal, are only tested.
 
 ## What's checked on every call
-The solver's method isn't proved. Its currents for each setting are checked against the circuit laws,
-and the program stops if they break one. That check is proved to match the laws in src/flow.stet.
+The program stops if one of these checks fails, and the proofs rely on them.
+- The solver's method isn't proved. Its currents for each setting are checked against the circuit
+  laws. That check is proved to match the laws in src/flow.stet.
+- A circuit's parts end at its own nodes, and each switch has a number of its own, with none skipped.
 
 ## What's only tested
-- That the settings, which are numbered in binary, cover every way to set the switches.
-- That each goal has a bypassed bulb or a shared path, and the key's reason for each dark bulb.
-- That the search finds puzzles, and that a sheet's three are different.
-- That the sheet states its assumptions and hides the answer.
+- That the search finds puzzles, that a sheet's three are different, and that their bulbs and
+  switches meet the rules in NOTES.md.
+- That the sheet states its assumptions, and that nothing on it but the goal depends on the answer.
 - That the files show what was solved. test/solve_pictures.py reads each circuit back from the lines
-  in the SVG, solves it by another method, and checks the goal, the table, the arrows and the ranking.
+  in the SVG, checks that no wires cross, and solves it by another method. It then checks the goal's
+  words and small bulbs, the table, and the key's arrows, ranking, bars, halos, reasons and notes.
+  It does 50 sheets, or more if it's given a number. It reads the colors from the style, and doesn't
+  render the page, so it wouldn't notice text that overlaps.
+- The command line, the exit codes, and that a level and a number always give the same sheet.
