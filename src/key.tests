@@ -1,5 +1,5 @@
 import ./puzzle { Survey }
-import ./samples { bridge, bulb, circuit_of, switch }
+import ./samples { bridge, bulb, circuit_of, switch, wire }
 
 // A feeds B and C, and S1 bypasses D. S2 would bypass A.
 fn example() -> Puzzle {
@@ -12,6 +12,15 @@ test "the key gives the answer and explains both ideas" {
   expect things_to_notice(example()) == [
     "Bypass: D is on a loop, but the current skips it. If S1 were open, D would glow.",
     "Shared path: B and C can only complete a loop through A, so it carries 1/3 + 1/3 = 2/3.",
+  ]
+}
+
+test "the note on a shared path is true even if its branches are on another loop" {
+  // A and B share C, but there's also a loop out through A, back through B and on through D.
+  circuit = circuit_of([bulb(0, 2), wire(0, 3), bulb(3, 2), bulb(2, 1), bulb(3, 1)])
+  puzzle = Puzzle.with_answer(Survey(circuit), 0) else panic("there's only one setting")
+  expect things_to_notice(puzzle) == [
+    "Shared path: C carries 1/3 + 1/3 = 2/3 for A and B. If C were unscrewed, they would go dark.",
   ]
 }
 
