@@ -130,6 +130,25 @@ def lit(currents):
     return {name for name, current in currents.items() if is_bulb(name) and current != 0}
 
 
+def loops(parts, closed):
+    """Returns the parts on each way that a pupil could trace from + to -, with or without current."""
+    minus, plus = parts["G"]
+    usable = [name for name in parts if name != "G" and (name in closed or not is_switch(name))]
+
+    def onward(here, visited):
+        if here == minus:
+            return [set()]
+        return [
+            rest | {name}
+            for name in usable
+            for source, target in (parts[name], parts[name][::-1])
+            if source == here and target not in visited
+            for rest in onward(target, visited | {target})
+        ]
+
+    return onward(plus, {plus})
+
+
 def why_dark(parts, closed, bulb):
     """Tells the reasons apart by what would light the bulb, where the program searches for loops."""
     uneven = {name: 1000 + at**3 for at, name in enumerate(parts) if name != "G"}
@@ -254,11 +273,37 @@ def mark_ranking(card, parts, answer, currents):
         assert current == str(abs(currents[bulb]))
         if power[bulb] == 0:
             assert (rank, brightness, bars) == ("dark", why_dark(parts, answer, bulb), [])
+            assert (brightness != "cut off") == any(bulb in loop for loop in loops(parts, answer))
             reasons_seen.add(brightness)
         else:
             assert int(rank) == 1 + sum(other > power[bulb] for other in power.values())
             assert brightness == str(power[bulb])
             assert bars == [math.ceil(90 * power[bulb])]
+
+
+def mark_notes(card, parts, answer, currents):
+    """Checks that all the notes' words are true. If you reword one, check what the new words say."""
+    lines = [shape.text for shape in card if shape.get("class") == "small"]
+    notes = re.split(r" (?=Bypass:|Shared path:)", " ".join(lines))
+    assert [note.split(":")[0] for note in notes] == sorted(ideas(parts, answer))
+    bypass = r"Bypass: (.) is on a loop, but the current skips it\. If (S\d) were open, \1 would glow\."
+    sharing = r"Shared path: ((?:., )*. and .) can only complete a loop through (.), so it carries (.*)\."
+    for note in notes:
+        if found := re.fullmatch(bypass, note):
+            bulb, switch = found.groups()
+            assert any(bulb in loop for loop in loops(parts, answer)), note
+            assert currents[bulb] == 0 and why_dark(parts, answer, bulb) == "bypassed", note
+            assert switch in answer and bulb in lit(solve(parts, answer - {switch})), note
+        elif found := re.fullmatch(sharing, note):
+            branches, trunk, total = re.findall("[A-F]", found[1]), found[2], found[3]
+            shares = [abs(currents[bulb]) for bulb in branches]
+            assert all(shares) and sum(shares) == abs(currents[trunk]), note
+            assert total == f"{' + '.join(map(str, shares))} = {sum(shares)}", note
+            assert all(trunk in loop for loop in loops(parts, answer) if loop & set(branches)), note
+            unscrewed = {name: pair for name, pair in parts.items() if name != trunk}
+            assert not lit(solve(unscrewed, answer)) & set(branches), note
+        else:
+            raise AssertionError(f"nothing checks these words: {note}")
 
 
 def mark_key(card, parts, answer):
@@ -267,23 +312,7 @@ def mark_key(card, parts, answer):
     currents = solve(parts, answer)
     mark_flow(card, parts, currents)
     mark_ranking(card, parts, answer, currents)
-
-    notes = " ".join(texts(card))
-    bypass = re.search(r"If (S\d) were open, (.) would glow", notes)
-    sharing = re.search(r"path: (.*) can only complete a loop through (.), so it carries (.*)\.", notes)
-    assert bypass or sharing, "there's nothing to notice"
-    assert set(re.findall("(Bypass|Shared path):", notes)) == ideas(parts, answer)
-    if bypass:
-        switch, bulb = bypass.groups()
-        assert switch in answer and bulb in lit(solve(parts, answer - {switch})) - lit(currents)
-        assert f"Bypass: {bulb} is on a loop" in notes and why_dark(parts, answer, bulb) == "bypassed"
-    if sharing:
-        branches, trunk = re.findall("[A-F]", sharing[1]), sharing[2]
-        shares = [abs(currents[bulb]) for bulb in branches]
-        assert len(shares) >= 2 and all(shares) and sum(shares) == abs(currents[trunk])
-        assert sharing[3] == f"{' + '.join(map(str, shares))} = {sum(shares)}"
-        unscrewed = {name: pair for name, pair in parts.items() if name != trunk}
-        assert not lit(solve(unscrewed, answer)) & set(branches)
+    mark_notes(card, parts, answer, currents)
 
     # All the text stays inside the card.
     [frame] = find(card, "card")
