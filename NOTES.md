@@ -2,7 +2,7 @@
 
 ## Open questions
 - SPEC.md doesn't say what "a shared path" is. Here it's a glowing bulb that carries all the current
-  of two or more other branches of requested bulbs, and is their only way round the circuit.
+  of two or more other branches of requested bulbs, which would go dark if it were unscrewed.
 - May a wrong setting short the generator? Here it may, as a trap that the sheet warns of. Only the
   answer is sure to be safe, which matters if a class builds a puzzle from real parts.
 

@@ -112,7 +112,7 @@ fn sharing_note(puzzle: Puzzle, path: SharedPath) -> Text {
   branches = in_words(path.branches.map(bulb => bulb_label(puzzle.circuit(), bulb)))
   sum = path.branches.map(bulb => "{puzzle.flow().current(bulb)}").join(" + ")
   total = puzzle.flow().current(path.trunk)
-  "Shared path: {branches} can only complete a loop through {trunk}, so it carries {sum} = {total}."
+  "Shared path: {trunk} carries {sum} = {total} for {branches}. If {trunk} were unscrewed, they would go dark."
 }
 
 fn in_words(items: [Text]) -> Text {

@@ -11,7 +11,7 @@ test "the key gives the answer and explains both ideas" {
   expect answer_sentence(example()) == "Close only S1."
   expect things_to_notice(example()) == [
     "Bypass: D is on a loop, but the current skips it. If S1 were open, D would glow.",
-    "Shared path: B and C can only complete a loop through A, so it carries 1/3 + 1/3 = 2/3.",
+    "Shared path: A carries 1/3 + 1/3 = 2/3 for B and C. If A were unscrewed, they would go dark.",
   ]
 }
 

@@ -287,7 +287,7 @@ def mark_notes(card, parts, answer, currents):
     notes = re.split(r" (?=Bypass:|Shared path:)", " ".join(lines))
     assert [note.split(":")[0] for note in notes] == sorted(ideas(parts, answer))
     bypass = r"Bypass: (.) is on a loop, but the current skips it\. If (S\d) were open, \1 would glow\."
-    sharing = r"Shared path: ((?:., )*. and .) can only complete a loop through (.), so it carries (.*)\."
+    sharing = r"Shared path: (.) carries (.*) for ((?:., )*. and .)\. If \1 were unscrewed, they would go dark\."
     for note in notes:
         if found := re.fullmatch(bypass, note):
             bulb, switch = found.groups()
@@ -295,11 +295,10 @@ def mark_notes(card, parts, answer, currents):
             assert currents[bulb] == 0 and why_dark(parts, answer, bulb) == "bypassed", note
             assert switch in answer and bulb in lit(solve(parts, answer - {switch})), note
         elif found := re.fullmatch(sharing, note):
-            branches, trunk, total = re.findall("[A-F]", found[1]), found[2], found[3]
+            trunk, total, branches = found[1], found[2], re.findall("[A-F]", found[3])
             shares = [abs(currents[bulb]) for bulb in branches]
             assert all(shares) and sum(shares) == abs(currents[trunk]), note
             assert total == f"{' + '.join(map(str, shares))} = {sum(shares)}", note
-            assert all(trunk in loop for loop in loops(parts, answer) if loop & set(branches)), note
             unscrewed = {name: pair for name, pair in parts.items() if name != trunk}
             assert not lit(solve(unscrewed, answer)) & set(branches), note
         else:
