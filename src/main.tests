@@ -27,6 +27,15 @@ test "a sheet is the same whether it's made alone or among others" with scenario
   })
 }
 
+test "a sheet that a run counted up to can be made again from its own number" with scenarios {
+  with_tool(() => {
+    expect run_command("many --level easy --seed 4294967295 --sheets 2").exit_code == 0
+    expect run_command("out --level easy --seed 4294967296")
+      == CommandResult { stdout: saved("easy-4294967296") }
+    expect read_file("out/easy-4294967296-key.svg") == read_file("many/easy-4294967296-key.svg")
+  })
+}
+
 test "without a seed, the file's name says which was used" with scenarios {
   with_tool(() => {
     first = run_command("out").stdout
