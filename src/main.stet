@@ -22,6 +22,9 @@ Options is cli.Cli { folder as "FOLDER", level as "--level" }
 // No sheet is drawn unless every goal on it depends on a bypassed bulb or a shared path.
 claim before sheet(_, exercises) { is_good_sheet(exercises) }
 
+// Every sheet's number is one that --seed accepts, so that its key can be made again.
+claim before save_sheet(_, _, seed) { Seed.of(seed) is not none }
+
 // A sheet's name decides all that's on it, so a later run can't leave a sheet with another's key.
 fn save_sheet(folder: Path, level: Difficulty, seed: Int) {
   name = "{level.name}-{seed}"
