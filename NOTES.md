@@ -24,6 +24,6 @@
 - A sheet's three circuits differ, but two sheets may share one, most often at the easy level.
 - A dark bulb is called cut off, bypassed or balanced. A balanced one is rare, and only in hard puzzles.
 - Tied bulbs share a rank, and the next rank skips: 1, 2, 2, 4. Dark bulbs come last, with no rank.
-- `--seed` is from 0 to 4294967295, though `--sheets` goes on counting past that.
+- `--seed` is from 0 to 9223372036854775807. A run whose `--sheets` would count past that is refused.
 - The folder is made if it's missing, and files of the same name are replaced. A run stops at the first
   file that it can't save, and keeps those that it has saved.

@@ -12,9 +12,9 @@ data Options {
   level: Difficulty = :mixed,  // how hard the puzzles are
   seed: Seed?,                 // the first sheet's number, which is random if left out
   sheets: SheetCount = 1,      // how many sheets to make, with three puzzles on each
-}
+} where (seed else 0) <= Int.max_value() - (sheets - 1), "--sheets counts past the largest --seed"
 
-type Seed = u32
+type Seed = Int where it >= 0, "can't be negative"
 type SheetCount = u32 where it >= 1, "must be at least 1"
 
 Options is cli.Cli { folder as "FOLDER", level as "--level" }
@@ -42,10 +42,10 @@ fn save(folder: Path, file_name: Str, contents: Str) {
 
 fn run(options: Options) {
   // A random seed has few digits, so that it's easy to type again.
-  first_seed = if options.seed is some(seed) { Int(seed) } else { Random.below(1_000_000) }
+  first_seed = options.seed else Random.below(1_000_000)
   io.make_folders(options.folder.path())
-  for seed in first_seed..first_seed + options.sheets {
-    save_sheet(options.folder.path(), options.level, seed)
+  for at in 0..options.sheets {
+    save_sheet(options.folder.path(), options.level, first_seed + at)
   }
 }
 

@@ -36,6 +36,21 @@ test "a sheet that a run counted up to can be made again from its own number" wi
   })
 }
 
+test "a run may count up to the largest seed, but saves nothing if it would pass it"
+    with scenarios {
+  with_tool(() => {
+    (first, last) = (Int.max_value() - 1, Int.max_value())
+    refused = run_command("out --level easy --seed {first} --sheets {each(3, 4294967295)}")
+    expect refused.exit_code == 2 and refused.stdout == ""
+    expect refused.stderr.contains("past the largest --seed")
+    expect read_file("out/easy-{first}-sheet.svg") is none
+    expect run_command("out --level easy --seed {first} --sheets 2")
+      == CommandResult { stdout: saved("easy-{first}") + saved("easy-{last}") }
+    expect run_command("out --level easy --seed {last}")
+      == CommandResult { stdout: saved("easy-{last}") }
+  })
+}
+
 test "without a seed, the file's name says which was used" with scenarios {
   with_tool(() => {
     first = run_command("out").stdout
@@ -79,7 +94,13 @@ test "a file of the same name is replaced, and others are left alone" with scena
 test "a wrong command line exits with 2" with scenarios {
   with_tool(() => {
     result = run_command(
-      each("", "out --sheets 0", "out --seed -1", "out --seed 4294967296", "out --level silly")
+      each(
+        "",
+        "out --sheets 0",
+        "out --seed -1",
+        "out --seed 9223372036854775808",
+        "out --level silly",
+      )
     )
     expect result.exit_code == 2 and result.stdout == ""
   })
