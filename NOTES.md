@@ -20,6 +20,8 @@
 - A goal has at least two glowing bulbs and one dark one. Its answer is never all open or all closed.
 - Every bulb glows in some setting, no two bulbs always glow together, and no switch has to be in one
   position for anything to glow.
+- Plain wires never join the two ends of a bulb or a switch. In an answer, wires and closed switches
+  never make a ring, since the laws wouldn't say which of them carry the current.
 - Of a circuit's suitable goals, one with the most different brightnesses is chosen.
 - A sheet's three circuits differ, but two sheets may share one, most often at the easy level.
 - A dark bulb is called cut off, bypassed or balanced. A balanced one is rare, and only in hard puzzles.

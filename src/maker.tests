@@ -57,6 +57,18 @@ test "plain wires may not make a loop, or join the terminals or the ends of a pa
   )
 }
 
+// The laws don't say how a current divides round a ring of ideal wires, so no key could show it.
+test "in an answer, wires and closed switches never make a ring" {
+  for exercise in make_exercises(each(Difficulty.all), each(0..12)) {
+    (circuit, answer) = (exercise.puzzle.circuit(), exercise.puzzle.answer)
+
+    // With no ring, each conductor joins two islands into one.
+    island_count = Set.of(solver.joined_nodes(circuit, answer)).size
+    expect circuit.parts.count(part => part.role(answer) is :conductor)
+      == circuit.node_count - island_count
+  }
+}
+
 test "dull circuits are turned down" {
   lively = [bulb(0, 2), bulb(2, 1), switch(0, 2, 1)]
   expect is_lively(survey_of(lively))
