@@ -45,6 +45,7 @@ proofs stop before anything is drawn or written out, and don't show that a run f
   power that they take, with equal ones sharing a rank.
 - Of a circuit's goals that the search finds suitable, it chooses one for which it counts the most
   brightnesses. The counting, and that it overlooks no suitable goal, are only tested.
+- Every sheet that's saved is made from a number that `--seed` can hold (src/main.stet).
 
 ## What's checked on every call
 The program stops if one of these checks fails, and the proofs rely on them.
@@ -55,10 +56,12 @@ The program stops if one of these checks fails, and the proofs rely on them.
 ## What's only tested
 - That the search finds puzzles, that a sheet's three are different, and that their bulbs and
   switches meet the rules in NOTES.md.
+- That no answer has a ring of wires and closed switches. The proofs fix the bulbs' currents, and
+  the wires' are only certain if there's no ring.
 - That the sheet states its assumptions, and that nothing on it but the goal depends on the answer.
 - That the files show what was solved. test/solve_pictures.py reads each circuit back from the lines
   in the SVG, checks that no wires cross, and solves it by another method. It then checks the goal's
-  words and small bulbs, the table, and the key's arrows, ranking, bars, halos, reasons and notes.
-  It does 50 sheets, or more if it's given a number. It reads the colors from the style, and doesn't
-  render the page, so it wouldn't notice text that overlaps.
+  words and small bulbs, the table, and the key's arrows, ranking, bars, halos, reasons and every
+  word of its notes. It does 50 sheets, or more if it's given a number. It reads the colors from the
+  style, and doesn't render the page, so it wouldn't notice text that overlaps.
 - The command line, the exit codes, and that a level and a number always give the same sheet.
