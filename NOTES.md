@@ -1,13 +1,8 @@
 # Notes
 
 ## Open questions
-- SPEC.md doesn't say what "a shared path" is. Here it's a glowing bulb that carries all the current
-  of two or more other branches of requested bulbs, which would go dark if it were unscrewed.
-- Is it enough for a goal to have a shared path? Here it is. But in about 1 in 14 of the medium goals
-  that have no bypass, a pupil who only traces which bulbs are on a complete loop reaches the one
-  answer. Leaving those out would change the puzzles that some sheet numbers give.
-- May a wrong setting short the generator? Here it may, as a trap that the sheet warns of. Only the
-  answer is sure to be safe, which matters if a class builds a puzzle from real parts.
+- Should `--mark` read a file that isn't UTF-8, as a spreadsheet's plain "CSV" may be if a name has an
+  accent? Here it can't be read, and gives 1, since a guess at the encoding could misspell a name.
 
 ## Rules that must always hold
 1. Exactly one switch setting lights the requested bulbs and no others.
@@ -18,8 +13,16 @@
 6. The key is right: its arrows follow the current, it ranks the bulbs by brightness, with ties, and
    what its notes say is true of the diagram.
 7. The sheet says that wires are ideal and bulbs are equal fixed resistances, and hides the answer.
+8. Every sheet number keeps its puzzles.
+9. An answer is marked right exactly when it's the key's, and all that's said or drawn of a pupil's
+   setting is true of it.
+10. Pupils can try again: a wrong or untried puzzle shows only its diagram, its goal and what their
+    own setting does.
 
 ## Other rules
+- A shared path is a glowing bulb that carries all the current of two or more other branches of
+  requested bulbs, which would go dark if it were unscrewed. One is enough for a goal, even if tracing
+  complete loops would also find the answer.
 - A bypass counts as a goal's idea only if opening one closed switch would light that bulb.
 - A goal has at least two glowing bulbs and one dark one. Its answer is never all open or all closed.
 - Every bulb glows in some setting, no two bulbs always glow together, and no switch has to be in one
@@ -28,7 +31,8 @@
   never make a ring, since the laws wouldn't say which of them carry the current.
 - Of a circuit's suitable goals, one with the most different brightnesses is chosen.
 - A sheet's three circuits differ, but two sheets may share one, most often at the easy level.
-- A dark bulb is called cut off, bypassed or balanced. A balanced one is rare, and only in hard puzzles.
+- A dark bulb is called cut off, bypassed or balanced. In a key, a balanced one is rare, and only in
+  hard puzzles.
 - Tied bulbs share a rank, and the next rank skips: 1, 2, 2, 4. Dark bulbs come last, with no rank.
 - `--seed` is from 0 to 9223372036854775807. A run whose `--sheets` would count past that is refused.
 - The folder is made if it's missing, and files of the same name are replaced. A run stops at the first
@@ -37,3 +41,12 @@
   for another reason, it saves everything and exits with 101.
 - Each file is saved whole or not at all. A run that's interrupted may leave its last sheet without a
   key or a table, and a hidden file whose name ends in `.saving~`, which can be deleted.
+- In a file of answers, a row is empty if all its cells are blank, however many it has. Spaces around
+  a quoted cell are allowed, and so are zeros before a sheet's number.
+- A bad row is reported once, with all that's wrong with it, under the line on which it starts. A
+  broken quote ends the list.
+- A name's control characters are printed as spaces, so that it keeps to its line. On the page, a line
+  break in a name shows as a space, and a long name wraps and makes the puzzles smaller.
+- The marks are printed only once marks.html is saved.
+- A short's path has no arrows, and the other wires are drawn plain, since they may carry current too.
+- Every ring is drawn as one, even if no current reaches it.
