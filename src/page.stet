@@ -20,13 +20,16 @@ pub fn page(
   exercises: [Exercise],
   view: View,
   panel: fn(Exercise, Spot) -> List<Html>,
+  has_name_line: Bool = false,
 ) -> Text {
+  (title_y, subtitle_y) = if has_name_line { (46, 64) } else { (60, 84) }
   var shapes: List<Html> = [
-    svg.text("title", Spot { x: margin, y: 60 }, title),
-    svg.text("quiet", Spot { x: margin, y: 84 }, "The Pedal Picture House, sheet {name}"),
+    svg.text("title", Spot { x: margin, y: title_y }, title),
+    svg.text("quiet", Spot { x: margin, y: subtitle_y }, "The Pedal Picture House, sheet {name}"),
     pedal_cinema(Spot { x: svg.page_width - margin - 190, y: 74 }),
     svg.box("rules", Spot { x: margin, y: 102 }, inner_width, 124, rounding: 8),
   ]
+  if has_name_line { shapes.push(name_line(Spot { x: margin, y: 93 })) }
   for at, note in notes {
     shapes.push(svg.text("note", Spot { x: margin + 14, y: 124 + 18 * at }, note))
   }
@@ -44,6 +47,11 @@ pub fn page(
   }
 
   svg.page("{title} ({name})", shapes)
+}
+
+fn name_line(start: Spot) -> Html {
+  blank = svg.line("blank", start.moved(46, 2), start.moved(490, 2))
+  svg.group("name-line", [svg.text("strong", start, "Name:"), blank])
 }
 
 // A bicycle whose lamp throws a film on a screen. `hub` is the middle of its back wheel.

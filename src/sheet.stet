@@ -16,10 +16,11 @@ const rules: [Str; 6] = [
 ]
 
 pub fn sheet(name: Str, exercises: [Exercise]) -> Text {
-  page("Which Bulbs Will Glow?", name, rules, exercises, :unsolved, (exercise, start) => {
-    goal(exercise, start)
-      + answer_boxes(exercise.puzzle.circuit().switch_count, start.moved(0, 172))
-  })
+  page("Which Bulbs Will Glow?", name, rules, exercises, :unsolved, panel, has_name_line: true)
+}
+
+fn panel(exercise: Exercise, start: Spot) -> List<Html> {
+  goal(exercise, start) + answer_boxes(exercise.puzzle.circuit().switch_count, start.moved(0, 172))
 }
 
 fn goal(exercise: Exercise, start: Spot) -> List<Html> {

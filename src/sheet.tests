@@ -1,3 +1,4 @@
+import ./key { key }
 import ./maker { Difficulty, make_exercises }
 import ./puzzle { Puzzle }
 
@@ -11,6 +12,11 @@ test "the sheet states its assumptions and every goal, and shows no current" {
   expect drawn.count("must be dark") == exercises.sum(one => one.puzzle.dark_bulbs().size)
   expect drawn.count("'tick'") == exercises.sum(one => one.level.plan.switches)
   expect not drawn.contains("'arrow'") and not drawn.contains("live'")
+}
+
+test "a sheet has a line for the pupil's name, and its key doesn't" {
+  expect sheet("test", []).contains(">Name:</text>\n<line class='blank'")
+  expect not key("test", []).contains("Name:")
 }
 
 // Returns the page's lines apart from the list of goals, and then each row of that list.
