@@ -1,58 +1,71 @@
-// Finds what a pupil has to notice in a puzzle's answer, and why each dark bulb is dark.
+// Finds what a pupil has to notice in a puzzle's answer, and why a bulb is dark in any setting.
 import ./circuit { Circuit, Setting, is_closed, minus, plus }
 import ./flow { Flow, obeys_laws }
 import ./physics
 import ./puzzle { Puzzle }
 import ./solver
 
-pub type Darkness =
-  | cut_off   // No loop through the generator passes through it.
-  | bypassed  // It's on such a loop, but conductors carry the current past it.
-  | balanced  // It bridges two paths, at points that have the same voltage.
+pub table Darkness | words: Str {
+  cut_off          | "cut off"   // No loop through the generator passes through it.
+  bypassed         | "bypassed"  // It's on such a loop, but conductors carry the current past it.
+  balanced         | "balanced"  // It bridges two paths, at points that have the same voltage.
+}
 
 // Parts to follow, one after another.
 pub spec data Route { parts: List<Size> }
 
 // Whether the route goes on from the last of the `visited` places to the minus terminal, without
 // crossing an open switch or coming to any place twice. `place` gives each node's place.
-pub spec fn leads_to_minus(puzzle: Puzzle, place: [Int], visited: [Int], route: [Size]) -> Bool {
-  require place.size == puzzle.circuit().node_count
+pub spec fn leads_to_minus(
+  circuit: Circuit,
+  setting: Setting,
+  place: [Int],
+  visited: [Int],
+  route: [Size],
+) -> Bool {
+  require place.size == circuit.node_count
 
   here = visited.last() else return false
   if here == minus or route.is_empty() { return here == minus and route.is_empty() }
-  part = puzzle.circuit().parts.get(route[0]) else return false
+  part = circuit.parts.get(route[0]) else return false
   (from, to) = (place[part.from], place[part.to])
   next = if here == from { to } else { from }
   (here == from or here == to)
-    and part.role(puzzle.answer) is not :gap
+    and part.role(setting) is not :gap
     and not visited.has(next)
-    and leads_to_minus(puzzle, place, visited + [next], route[1..])
+    and leads_to_minus(circuit, setting, place, visited + [next], route[1..])
 }
 
-pub spec fn has_loop(puzzle: Puzzle, bulb: Size, place: [Int]) -> Bool {
-  place.size == puzzle.circuit().node_count and any route: Route {
-    leads_to_minus(puzzle, place, [plus], route.parts) and route.parts.has(bulb)
+pub spec fn has_loop(circuit: Circuit, setting: Setting, bulb: Size, place: [Int]) -> Bool {
+  place.size == circuit.node_count and any route: Route {
+    leads_to_minus(circuit, setting, place, [plus], route.parts) and route.parts.has(bulb)
   }
 }
 
 // A bypassed bulb's loops are all lost when the nodes that conductors join count as one place.
-pub spec fn is_reason(puzzle: Puzzle, bulb: Size, darkness: Darkness) -> Bool {
-  circuit = puzzle.circuit()
-  if not has_loop(puzzle, bulb, range_list(0, circuit.node_count)) { return darkness is :cut_off }
+pub spec fn is_reason(circuit: Circuit, setting: Setting, bulb: Size, darkness: Darkness) -> Bool {
+  if not has_loop(circuit, setting, bulb, range_list(0, circuit.node_count)) {
+    return darkness is :cut_off
+  }
+
   any island: List<Size> {
-    solver.names_islands(circuit, puzzle.answer, island)
+    solver.names_islands(circuit, setting, island)
       and darkness
-        == if has_loop(puzzle, bulb, island) { Darkness.balanced } else { Darkness.bypassed }
+        == if has_loop(circuit, setting, bulb, island) {
+          Darkness.balanced
+        } else {
+          Darkness.bypassed
+        }
   }
 }
 
-pub fn why_dark(puzzle: Puzzle, bulb: Size) -> Darkness {
-  claim is_reason(puzzle, bulb, result)
+// The setting mustn't short the generator, which darkens every bulb.
+pub fn why_dark(circuit: Circuit, setting: Setting, bulb: Size) -> Darkness {
+  claim is_reason(circuit, setting, bulb, result)
 
-  circuit = puzzle.circuit()
   separate_nodes = List<Size>.filled_by(circuit.node_count, node => node)
-  if not is_on_loop(puzzle, bulb, separate_nodes) { return :cut_off }
-  if is_on_loop(puzzle, bulb, solver.joined_nodes(circuit, puzzle.answer)) {
+  if not is_on_loop(circuit, setting, bulb, separate_nodes) { return :cut_off }
+  if is_on_loop(circuit, setting, bulb, solver.joined_nodes(circuit, setting)) {
     :balanced
   } else {
     :bypassed
@@ -61,39 +74,56 @@ pub fn why_dark(puzzle: Puzzle, bulb: Size) -> Darkness {
 
 // Whether a way from plus to minus passes through the bulb, and visits no place twice. Nodes with
 // the same number in `place` count as one place.
-fn is_on_loop(puzzle: Puzzle, bulb: Size, place: [Size]) -> Bool {
-  require place.size == puzzle.circuit().node_count
-  claim result == has_loop(puzzle, bulb, place)
+fn is_on_loop(circuit: Circuit, setting: Setting, bulb: Size, place: [Size]) -> Bool {
+  require place.size == circuit.node_count
+  claim result == has_loop(circuit, setting, bulb, place)
 
   var visited: List<Size> = [plus]
-  reaches_minus(puzzle, some(bulb), place, edit visited)
+  reaches_minus(circuit, setting, some(bulb), place, edit visited)
 }
 
 // Whether the way in `visited` can go on to the minus terminal, through the bulb that's still
 // needed.
-fn reaches_minus(puzzle: Puzzle, needed: Size?, place: [Size], edit visited: List<Size>) -> Bool {
-  require place.size == puzzle.circuit().node_count, visited.size > 0
-  claim result == any route: Route { completes(puzzle, needed, place, old visited, route.parts) }
+fn reaches_minus(
+  circuit: Circuit,
+  setting: Setting,
+  needed: Size?,
+  place: [Size],
+  edit visited: List<Size>,
+) -> Bool {
+  require place.size == circuit.node_count, visited.size > 0
+  claim result == any route: Route {
+    completes(circuit, setting, needed, place, old visited, route.parts)
+  }
+
   claim result or visited == old visited
 
   here = visited[visited.size - 1]
   prove if here == minus and needed is none {
-    completes(puzzle, needed, place, visited, Route { parts: [] }.parts)
+    completes(circuit, setting, needed, place, visited, Route { parts: [] }.parts)
   }
 
   if here == minus { return needed is none }
-  for at, part in puzzle.circuit().parts {
+  for at, part in circuit.parts {
     invariant visited == old visited
     invariant every route: Route {
-      if completes(puzzle, needed, place, old visited, route.parts) { route.parts[0] >= at }
+      if completes(circuit, setting, needed, place, old visited, route.parts) {
+        route.parts[0] >= at
+      }
     }
 
-    if part.role(puzzle.answer) is :gap { continue }
+    if part.role(setting) is :gap { continue }
     next = if place[part.from] == here { place[part.to] } else { place[part.from] }
     if (place[part.from] != here and place[part.to] != here) or visited.has(next) { continue }
-    proof first_step(puzzle, needed, place, visited, at, next)
+    proof first_step(circuit, setting, needed, place, visited, at, next)
     visited.push(next)
-    if reaches_minus(puzzle, if needed == at { none } else { needed }, place, edit visited) {
+    if reaches_minus(
+      circuit,
+      setting,
+      if needed == at { none } else { needed },
+      place,
+      edit visited,
+    ) {
       return true
     }
 
@@ -104,49 +134,61 @@ fn reaches_minus(puzzle: Puzzle, needed: Size?, place: [Size], edit visited: Lis
 }
 
 spec fn completes(
-  puzzle: Puzzle,
+  circuit: Circuit,
+  setting: Setting,
   needed: Size?,
   place: [Int],
   visited: [Int],
   route: [Size],
 ) -> Bool {
-  require place.size == puzzle.circuit().node_count
+  require place.size == circuit.node_count
 
-  leads_to_minus(puzzle, place, visited, route) and if needed is some(bulb) { route.has(bulb) }
+  leads_to_minus(circuit, setting, place, visited, route)
+    and if needed is some(bulb) { route.has(bulb) }
 }
 
 // The routes that start with part `at` are just those from its far end, with that part in front.
 proof fn first_step(
-  puzzle: Puzzle,
+  circuit: Circuit,
+  setting: Setting,
   needed: Size?,
   place: [Int],
   visited: [Int],
   at: Size,
   next: Int,
 ) {
-  require place.size == puzzle.circuit().node_count,
-    visited.size > 0,
-    at < puzzle.circuit().parts.size
+  require place.size == circuit.node_count, visited.size > 0, at < circuit.parts.size
 
-  spec part = puzzle.circuit().parts[at]
+  spec part = circuit.parts[at]
   spec here = visited[visited.size - 1]
   spec left = if needed == at { none } else { needed }
 
-  require here != minus, part.role(puzzle.answer) is not :gap, not visited.has(next)
+  require here != minus, part.role(setting) is not :gap, not visited.has(next)
   require (here, next) == (place[part.from], place[part.to])
     or (next, here) == (place[part.from], place[part.to])
 
   claim every rest: Route {
-    if completes(puzzle, left, place, visited + [next], rest.parts) {
-      any route: Route { completes(puzzle, needed, place, visited, route.parts) }
+    if completes(circuit, setting, left, place, visited + [next], rest.parts) {
+      any route: Route {
+        completes(circuit, setting, needed, place, visited, route.parts)
+      }
     }
   } by {
-    prove completes(puzzle, needed, place, visited, Route { parts: [at] + rest.parts }.parts)
+    prove completes(
+      circuit,
+      setting,
+      needed,
+      place,
+      visited,
+      Route { parts: [at] + rest.parts }.parts,
+    )
   }
 
   claim every route: Route {
-    if completes(puzzle, needed, place, visited, route.parts) and route.parts[0] == at {
-      any rest: Route { completes(puzzle, left, place, visited + [next], rest.parts) }
+    if completes(circuit, setting, needed, place, visited, route.parts) and route.parts[0] == at {
+      any rest: Route {
+        completes(circuit, setting, left, place, visited + [next], rest.parts)
+      }
     }
   }
 }
@@ -158,7 +200,7 @@ pub data Bypass { bulb: Size, switch: Size }
 pub spec fn is_bypass(puzzle: Puzzle, bypass: Bypass) -> Bool {
   Bypass { bulb, switch } = bypass
   puzzle.is_dark(bulb)
-    and is_reason(puzzle, bulb, :bypassed)
+    and is_reason(puzzle.circuit(), puzzle.answer, bulb, :bypassed)
     and is_closed(puzzle.answer, switch)
     and any opened, flow in puzzle.survey.flows {
       opens_just(puzzle.answer, switch, opened) and flow.currents[bulb] != 0
@@ -182,7 +224,10 @@ pub fn find_bypass(puzzle: Puzzle, bulb: Size) -> Bypass? {
   require bulb < puzzle.goal.size, puzzle.circuit().parts[bulb].kind is :bulb
   claim if result is some(bypass) { bypass.bulb == bulb and is_bypass(puzzle, bypass) }
 
-  if puzzle.goal[bulb] or why_dark(puzzle, bulb) is not :bypassed { return none }
+  if puzzle.goal[bulb] or why_dark(puzzle.circuit(), puzzle.answer, bulb) is not :bypassed {
+    return none
+  }
+
   for switch in 0..puzzle.circuit().switch_count {
     if not is_closed(puzzle.answer, switch) { continue }
     opened = opening(puzzle.answer, switch)

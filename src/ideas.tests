@@ -15,16 +15,24 @@ test "a closed switch bypasses one bulb, or two in a row" {
 
 test "a bulb behind an open switch is cut off, even if a wire joins its ends" {
   puzzle = puzzle_of([bulb(0, 1), switch(0, 0, 2), bulb(2, 3), wire(2, 3), bulb(3, 1)])
-  expect why_dark(puzzle, 2) == :cut_off and why_dark(puzzle, 4) == :cut_off
+  expect why_dark(puzzle.circuit(), puzzle.answer, 2) == :cut_off
+    and why_dark(puzzle.circuit(), puzzle.answer, 4) == :cut_off
   expect bypasses(puzzle).is_empty()
 }
 
 test "a bulb that no switch could light is bypassed, but isn't the puzzle's idea" {
   puzzle = puzzle_of([bulb(0, 2), bulb(2, 1), wire(2, 1)])
-  expect why_dark(puzzle, 1) == :bypassed and bypasses(puzzle).is_empty()
+  expect why_dark(puzzle.circuit(), puzzle.answer, 1) == :bypassed and bypasses(puzzle).is_empty()
 }
 
-test "the middle of a bridge is balanced" { expect why_dark(puzzle_of(bridge()), 4) == :balanced }
+test "the middle of a bridge is balanced" {
+  expect why_dark(circuit_of(bridge()), 0, 4) == :balanced
+}
+
+test "a bulb's reason follows the setting" {
+  circuit = circuit_of([switch(0, 0, 2), bulb(2, 3), bulb(3, 1), switch(1, 3, 1)])
+  expect why_dark(circuit, each(0, 2), 2) == :cut_off and why_dark(circuit, 3, 2) == :bypassed
+}
 
 test "a path is shared before a fork or after one" {
   shared = [SharedPath { trunk: 0, branches: [1, 2] }]
@@ -44,5 +52,6 @@ test "a glowing bulb is never taken for one that's cut off or bypassed" (
 ) {
   survey = Survey(any_circuit(sketch.first_items(9)))
   puzzle = Puzzle.with_answer(survey, Int(pick) % survey.flows.size) else return
-  expect puzzle.glowing_bulbs().all(bulb => why_dark(puzzle, bulb) is :balanced)
+  expect puzzle.glowing_bulbs()
+    .all(bulb => why_dark(puzzle.circuit(), puzzle.answer, bulb) is :balanced)
 }

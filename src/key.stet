@@ -1,11 +1,12 @@
 // The teacher's page, with each answer, its currents, the bulbs by brightness and what to notice.
 import markup
 import ./circuit { is_closed }
-import ./ideas { Bypass, Darkness, SharedPath }
+import ./ideas { Bypass, SharedPath }
 import ./labels { bulb_label, switch_label }
 import ./maker { Exercise }
-import ./page { page, panel_width }
+import ./page { page }
 import ./puzzle { Puzzle }
+import ./ranking { ranking_table, row_height }
 import ./svg { Spot }
 
 const legend: [Str; 6] = [
@@ -23,19 +24,10 @@ pub fn key(name: Str, exercises: [Exercise]) -> Text {
 
 fn panel(exercise: Exercise, start: Spot) -> List<Html> {
   puzzle = exercise.puzzle
-  var shapes: List<Html> = [
-    svg.text("answer strong", start.moved(0, 20), answer_sentence(puzzle)),
-    svg.text("small quiet", start.moved(0, 42), "Rank"),
-    svg.text("small quiet", start.moved(bulb_column, 42), "Bulb"),
-    svg.text("small quiet", start.moved(current_column, 42), "Current"),
-    svg.text("small quiet", start.moved(brightness_column, 42), "Brightness"),
-  ]
-  ranking = puzzle.ranking()
-  for at, bulb in ranking {
-    shapes.push(ranking_row(puzzle, bulb, start.moved(0, 59 + 16 * at)))
-  }
+  var shapes: List<Html> = [svg.text("answer strong", start.moved(0, 20), answer_sentence(puzzle))]
+  shapes.append(ranking_table(puzzle.survey, puzzle.answer, start.moved(0, 42)))
 
-  var next = start.moved(0, 66 + 16 * ranking.size)
+  var next = start.moved(0, 66 + row_height * puzzle.circuit().bulbs().size)
   for note in things_to_notice(puzzle) {
     for line in wrap(note, note_width) {
       shapes.push(svg.text("small", next, line))
@@ -48,12 +40,6 @@ fn panel(exercise: Exercise, start: Spot) -> List<Html> {
   shapes
 }
 
-// The table's columns, in pixels from the panel's left edge.
-const bulb_column = 38
-const current_column = 74
-const brightness_column = 128
-const bar_column = 172
-
 // How many characters of small text fit across the panel.
 const note_width = 46
 
@@ -64,33 +50,6 @@ fn answer_sentence(puzzle: Puzzle) -> Text {
   }
 
   "Close only {in_words(closed)}."
-}
-
-fn ranking_row(puzzle: Puzzle, bulb: Size, start: Spot) -> Html {
-  current = puzzle.flow().current(bulb)
-  var cells: List<Html> = [
-    svg.text("rank", start, if puzzle.goal[bulb] { "{puzzle.rank(bulb)}" } else { "dark" }),
-    svg.text("strong", start.moved(bulb_column, 0), bulb_label(puzzle.circuit(), bulb)),
-    svg.text("current", start.moved(current_column, 0), "{current}"),
-  ]
-  if puzzle.goal[bulb] {
-    brightness = current.squared()
-    length = ((panel_width - bar_column) * brightness.top).ceil_div(brightness.bottom)
-    cells.push(svg.text("brightness", start.moved(brightness_column, 0), "{brightness}"))
-    cells.push(svg.box("bar", start.moved(bar_column, -9), length, 9))
-  } else {
-    cells.push(
-      svg.text("story", start.moved(brightness_column, 0), reason(ideas.why_dark(puzzle, bulb)))
-    )
-  }
-
-  svg.group("place", cells)
-}
-
-table reason(darkness: Darkness) -> Str {
-  :cut_off  => "cut off"
-  :bypassed => "bypassed"
-  :balanced => "balanced"
 }
 
 // There's room for one example of each idea.

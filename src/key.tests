@@ -1,10 +1,8 @@
 import ./puzzle { Survey }
-import ./samples { bridge, bulb, circuit_of, switch, wire }
+import ./samples { both_ideas, bulb, circuit_of, wire }
 
-// A feeds B and C, and S1 bypasses D. S2 would bypass A.
 fn example() -> Puzzle {
-  parts = [bulb(0, 2), bulb(2, 3), bulb(2, 3), bulb(3, 1), switch(0, 3, 1), switch(1, 0, 2)]
-  Puzzle.with_answer(Survey(circuit_of(parts)), 1) else panic("only S1 darkens D alone")
+  Puzzle.with_answer(Survey(both_ideas()), 1) else panic("only S1 darkens D alone")
 }
 
 test "the key gives the answer and explains both ideas" {
@@ -36,34 +34,6 @@ test "the key says how to read its arrows, numbers, ranks and reasons" {
       "balanced if it bridges two paths",
     )
   )
-}
-
-fn cells(puzzle: Puzzle, bulb: Size) -> Text {
-  row = ranking_row(puzzle, bulb, Spot { x: 0, y: 0 })
-  texts = row.text().lines().filter_map(line => line.strip_suffix("</text>"))
-  texts.filter_map(line => line.cut('>').1).join(" ")
-}
-
-test "a row has a bulb's rank, current and brightness, or why it's dark" {
-  expect example().ranking().map(bulb => cells(example(), bulb))
-    == ["1 A 2/3 4/9", "2 B 1/3 1/9", "2 C 1/3 1/9", "dark D 0 bypassed"]
-}
-
-fn bar_length(bulb: Size) -> Int? {
-  row = ranking_row(example(), bulb, Spot { x: 0, y: 0 })
-  (try row.text().cut_text("width='").1).cut('\'').0.to_int()
-}
-
-test "a bar is in proportion to its bulb's brightness, and a dark bulb has none" {
-  // These are 4/9 and 1/9 of the 90 pixels that are left in the panel.
-  expect example().ranking().map(bulb => bar_length(bulb)) == [some(40), some(10), some(10), none]
-}
-
-test "the middle of a bridge is called balanced, and a bulb behind an open switch cut off" {
-  circuit = circuit_of(bridge() + [switch(0, 0, 4), bulb(4, 1)])
-  puzzle = Puzzle.with_answer(Survey(circuit), 0) else panic("closing S1 would light F")
-  expect cells(puzzle, 4) == "dark E 0 balanced"
-  expect cells(puzzle, 6) == "dark F 0 cut off"
 }
 
 expect in_words(["A"]) == "A" and in_words(["A", "B", "C"]) == "A, B and C"

@@ -169,7 +169,7 @@ fn teaches(puzzle: Puzzle, lesson: Lesson) -> Bool {
 
 // A ranking is more interesting when fewer bulbs tie.
 fn brightness_levels(puzzle: Puzzle) -> Int {
-  Set.of(puzzle.glowing_bulbs().map(bulb => puzzle.rank(bulb))).size
+  Set.of(puzzle.glowing_bulbs().map(bulb => puzzle.survey.rank(puzzle.answer, bulb))).size
 }
 
 // Whether two circuits give the same currents, apart from which bulb and which setting has which.

@@ -100,7 +100,7 @@ pub fn Puzzle.dark_bulbs(self) -> List<Size> {
 }
 
 // A bulb's brightness is the power that it takes, which is its current squared.
-spec fn is_brighter(flow: Flow, a: Size, b: Size) -> Bool {
+pub spec fn is_brighter(flow: Flow, a: Size, b: Size) -> Bool {
   require a < flow.currents.size, b < flow.currents.size
 
   flow.currents[a] * flow.currents[a] > flow.currents[b] * flow.currents[b]
@@ -108,19 +108,20 @@ spec fn is_brighter(flow: Flow, a: Size, b: Size) -> Bool {
 
 // Returns the place of a bulb by brightness, from 1. Equally bright bulbs share a place, and the
 // next ones skip as many places, as in a race.
-pub fn Puzzle.rank(self, bulb: Size) -> Int {
-  require bulb < @flow().currents.size
-  claim result == 1 + @circuit().bulbs().count(other => is_brighter(@flow(), other, bulb))
+pub fn Survey.rank(self, setting: Setting, bulb: Size) -> Int {
+  require setting < @flows.size, bulb < @flows[setting].currents.size
+  claim result == 1 + @circuit.bulbs().count(other => is_brighter(@flows[setting], other, bulb))
 
-  currents = @flow().currents
-  1 + @circuit().bulbs().count(other => currents[other].abs() > currents[bulb].abs())
+  currents = @flows[setting].currents
+  1 + @circuit.bulbs().count(other => currents[other].abs() > currents[bulb].abs())
 }
 
 // Returns all the bulbs, the brightest first.
-pub fn Puzzle.ranking(self) -> List<Size> {
-  claim is_permutation(result, @circuit().bulbs())
-  claim every at in 1..result.size { not is_brighter(@flow(), result[at], result[at - 1]) }
+pub fn Survey.ranking(self, setting: Setting) -> List<Size> {
+  require setting < @flows.size
+  claim is_permutation(result, @circuit.bulbs())
+  claim every at in 1..result.size { not is_brighter(@flows[setting], result[at], result[at - 1]) }
 
-  currents = @flow().currents
-  @circuit().bulbs().sorted_by(bulb => -currents[bulb].abs())
+  currents = @flows[setting].currents
+  @circuit.bulbs().sorted_by(bulb => -currents[bulb].abs())
 }

@@ -31,10 +31,9 @@ test "a faint bulb glows, and a balanced one doesn't" {
 }
 
 test "bulbs are ranked by the size of their currents, whichever way those run" {
-  circuit = circuit_of([bulb(2, 1), bulb(3, 1), bulb(2, 0), bulb(1, 2)])
-  puzzle = Puzzle.with_answer(Survey(circuit), 0) else panic("there's only one setting")
-  expect puzzle.ranking() == [2, 0, 3, 1]
-  expect puzzle.ranking().map(bulb => puzzle.rank(bulb)) == [1, 2, 2, 4]
+  survey = Survey(circuit_of([bulb(2, 1), bulb(3, 1), bulb(2, 0), bulb(1, 2)]))
+  expect survey.ranking(0) == [2, 0, 3, 1]
+  expect survey.ranking(0).map(bulb => survey.rank(0, bulb)) == [1, 2, 2, 4]
 }
 
 test "every safe setting whose lights are its own makes a puzzle" (

@@ -17,6 +17,11 @@ pub fn circuit_of(parts: [Part]) -> Circuit {
 // Two bulbs in series, with a switch across the second.
 pub fn bypass() -> Circuit { circuit_of([bulb(0, 2), bulb(2, 1), switch(0, 2, 1)]) }
 
+// A feeds B and C, which feed D. S1 bypasses D, and S2 bypasses A.
+pub fn both_ideas() -> Circuit {
+  circuit_of([bulb(0, 2), bulb(2, 3), bulb(2, 3), bulb(3, 1), switch(0, 3, 1), switch(1, 0, 2)])
+}
+
 // A Wheatstone bridge, whose last bulb lies across the middle.
 pub fn bridge() -> List<Part> { [bulb(0, 2), bulb(2, 1), bulb(0, 3), bulb(3, 1), bulb(2, 3)] }
 
