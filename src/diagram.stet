@@ -1,9 +1,10 @@
-// Draws a puzzle's wiring, either unsolved or with the answer's current flowing.
+// Draws a puzzle's wiring, either unsolved or with a setting's current flowing.
 import markup
-import ./circuit { is_closed, minus, plus }
+import ./circuit { Circuit, Setting, is_closed, minus, plus }
 import ./flow { Flow }
 import ./labels { bulb_label, switch_label }
 import ./maker { Exercise }
+import ./rings { is_on_ring }
 import ./svg { Spot }
 
 // The distances between the outermost wires. Symbols and labels reach up to 40 pixels further.
@@ -13,7 +14,7 @@ pub const height = 204
 // Half the length of a symbol, along its wire.
 const reach = 14
 
-pub type View = unsolved | solved
+pub type View = unsolved | solved | tried(Setting)
 
 pub fn diagram(exercise: Exercise, view: View, corner: Spot) -> Html {
   puzzle = exercise.puzzle
@@ -24,15 +25,22 @@ pub fn diagram(exercise: Exercise, view: View, corner: Spot) -> Html {
   })
 
   // The unsolved view is drawn without these, so it can't give the answer away.
-  (setting, flow) = if view is :solved { (puzzle.answer, some(puzzle.flow())) } else { (0, none) }
+  setting = match view {
+    :unsolved => 0
+    :solved => puzzle.answer
+    :tried(ticked) => ticked
+  }
+
+  flow = if view is :unsolved { none } else { some(puzzle.survey.flows[setting]) }
 
   var wires = List<Html>(), symbols = List<Html>()
-  source = Stretch { from: spots[minus], to: spots[plus], current: flow?.supply }
+  supply = flow.map(known => supply_look(known)) else :plain
+  source = Stretch { from: spots[minus], to: spots[plus], look: supply }
   wires.append(source.leads(generator_radius))
   symbols.append(generator(source.at(0, 0)))
   for at, part in circuit.parts {
-    current = flow.map(known => known.currents[at])
-    stretch = Stretch { from: spots[part.from], to: spots[part.to], current }
+    look = flow.map(known => part_look(circuit, setting, known, at)) else :plain
+    stretch = Stretch { from: spots[part.from], to: spots[part.to], look }
     match part.kind {
       :wire => wires.append(stretch.wire())
       :bulb => {
@@ -60,10 +68,30 @@ pub fn diagram(exercise: Exercise, view: View, corner: Spot) -> Html {
   svg.group("diagram", wires + symbols)
 }
 
-// Where one part is drawn, which is level or upright. Its current is none in the unsolved view.
-data Stretch { from: Spot, to: Spot, current: Int? }
+// What the drawing says of a part's current.
+type Look =
+  | plain         // Nothing is said.
+  | current(Int)  // It's this much, which may be none.
+  | ring          // The part is on a ring of conductors, so the laws don't say.
+  | short         // The part is on the path that's marked for a short circuit.
 
-fn Stretch.is_live(self) -> Bool { @current is some(amount) and amount != 0 }
+fn supply_look(flow: Flow) -> Look {
+  if flow.is_short() { :short } else { :current(flow.supply) }
+}
+
+fn part_look(circuit: Circuit, setting: Setting, flow: Flow, at: Size) -> Look {
+  // The solver sends a short along one path. There may be others, so the rest aren't drawn as idle.
+  if flow.is_short() {
+    return if flow.carries(at) { :short } else { :plain }
+  }
+
+  if is_on_ring(circuit, setting, at) { :ring } else { :current(flow.currents[at]) }
+}
+
+// Where one part is drawn, which is level or upright.
+data Stretch { from: Spot, to: Spot, look: Look }
+
+fn Stretch.is_live(self) -> Bool { @look is :current(amount) and amount != 0 }
 
 // Measures from the middle, along the stretch and then to its left, looking from `from` to `to`.
 fn Stretch.at(self, along: Int, aside: Int) -> Spot {
@@ -73,7 +101,13 @@ fn Stretch.at(self, along: Int, aside: Int) -> Spot {
 }
 
 fn Stretch.line_class(self, kind: Str) -> Text {
-  if @current is none { kind } else if @is_live() { "{kind} live" } else { "{kind} idle" }
+  match @look {
+    :plain => kind
+    :current(0) => "{kind} idle"
+    :current(_) => "{kind} live"
+    :ring => "{kind} ring"
+    :short => "{kind} short"
+  }
 }
 
 fn Stretch.wire(self) -> List<Html> { [svg.line(@line_class("wire"), @from, @to)] + @arrow(0) }
@@ -88,8 +122,9 @@ fn Stretch.leads(self, gap: Int) -> List<Html> {
 
 // An arrowhead that's `distance` downstream of the middle, if any current flows.
 fn Stretch.arrow(self, distance: Int) -> List<Html> {
-  if not @is_live() { return [] }
-  way = (@current else 0).sign()
+  :current(amount) = @look else return []
+  if amount == 0 { return [] }
+  way = amount.sign()
   (tip, tail) = (way * (distance + 5), way * (distance - 5))
   [svg.triangle("arrow", @at(tip, 0), @at(tail, 6), @at(tail, -6))]
 }

@@ -1,13 +1,20 @@
+import ./circuit { Part }
 import ./maker { make_exercises }
 import ./puzzle { Puzzle }
+import ./samples { AnyPart, any_circuit, circuit_of, wire }
+import ./solver { solve }
 
 const origin = Spot { x: 0, y: 0 }
 
 test "an arrow points the way that the current runs" {
   to = Spot { x: 0, y: 100 }
-  expect Html.join(Stretch { from: origin, to, current: 2 }.arrow(0)).text().contains("'0,55 ")
-  expect Html.join(Stretch { from: origin, to, current: -2 }.arrow(0)).text().contains("'0,45 ")
-  expect Stretch { from: origin, to, current: 0 }.arrow(0).is_empty()
+  expect Html.join(Stretch { from: origin, to, look: :current(2) }.arrow(0))
+    .text()
+    .contains("'0,55 ")
+  expect Html.join(Stretch { from: origin, to, look: :current(-2) }.arrow(0))
+    .text()
+    .contains("'0,45 ")
+  expect Stretch { from: origin, to, look: :current(0) }.arrow(0).is_empty()
 }
 
 test "the solved view lights the goal's bulbs" {
@@ -19,12 +26,60 @@ test "the solved view lights the goal's bulbs" {
   }
 }
 
-test "the unsolved view is the same whatever the answer is" {
+test "the unsolved view and a pupil's setting are the same whatever the answer is" {
+  view = each(View.unsolved, View.tried(1), View.tried(6))
   for exercise in make_exercises(:mixed, 1) {
     for answer in 0..exercise.puzzle.survey.flows.size {
       puzzle = Puzzle.with_answer(exercise.puzzle.survey, answer) else continue
       other = Exercise { ..exercise, puzzle }
-      expect diagram(other, :unsolved, origin).text() == diagram(exercise, :unsolved, origin).text()
+      expect diagram(other, view, origin).text() == diagram(exercise, view, origin).text()
     }
   }
+}
+
+fn looks(circuit: Circuit, setting: Setting) -> List<Look> {
+  flow = solve(circuit, setting)
+  List.filled_by(circuit.parts.size, at => part_look(circuit, setting, flow, at))
+}
+
+test "a ring has no current of its own, unless it's a short, which takes one way round" {
+  circuit = circuit_of([
+    wire(0, 2),
+    wire(2, 3),
+    samples.switch(0, 2, 3),
+    samples.bulb(3, 1),
+    samples.switch(1, 3, 1),
+  ])
+  expect looks(circuit, 0) == [:current(1), :current(1), :current(0), :current(1), :current(0)]
+  expect looks(circuit, 1) == [:current(1), :ring, :ring, :current(1), :current(0)]
+  expect looks(circuit, 3) == [:short, :short, :plain, :plain, :short]
+}
+
+test "a ring and a short have their own classes, and no arrows" {
+  (look, class) = each((Look.ring, "'wire ring'"), (Look.short, "'wire short'"))
+  drawn = Html.join(Stretch { from: origin, to: Spot { x: 0, y: 100 }, look }.wire())
+  expect drawn.text().contains(class) and not drawn.text().contains("arrow")
+}
+
+test "what's marked in any short is one path of conductors from plus to minus" (
+  sketch: List<AnyPart>,
+  setting: u16,
+) {
+  circuit = any_circuit(sketch)
+  if not solve(circuit, setting).is_short() { return }
+  var marked = List<Part>(), here = plus
+  for at, look in looks(circuit, setting) {
+    if look is :short { marked.push(circuit.parts[at]) } else { expect look is :plain }
+  }
+
+  while here != minus {
+    expect marked.count(part => part.other_end(here) is not none) == 1
+    part = marked.remove(
+      marked.find_where(one => one.other_end(here) is not none) else panic("it was counted")
+    )
+    expect part.role(setting) is :conductor
+    here = part.other_end(here) else panic("it was counted")
+  }
+
+  expect marked.is_empty()
 }
