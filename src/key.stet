@@ -4,7 +4,8 @@ import ./circuit { is_closed }
 import ./ideas { Bypass, SharedPath }
 import ./labels { bulb_label, switch_label }
 import ./maker { Exercise }
-import ./page { page }
+import ./page { note_width, page }
+import ./prose { in_words, wrap }
 import ./puzzle { Puzzle }
 import ./ranking { ranking_table, row_height }
 import ./svg { Spot }
@@ -29,7 +30,7 @@ fn panel(exercise: Exercise, start: Spot) -> List<Html> {
 
   var next = start.moved(0, 66 + row_height * puzzle.circuit().bulbs().size)
   for note in things_to_notice(puzzle) {
-    for line in wrap(note, note_width) {
+    for line in wrap(note.words().list(), note_width) {
       shapes.push(svg.text("small", next, line))
       next.y += 14
     }
@@ -39,9 +40,6 @@ fn panel(exercise: Exercise, start: Spot) -> List<Html> {
 
   shapes
 }
-
-// How many characters of small text fit across the panel.
-const note_width = 46
 
 fn answer_sentence(puzzle: Puzzle) -> Text {
   var closed = List<Text>()
@@ -72,22 +70,4 @@ fn sharing_note(puzzle: Puzzle, path: SharedPath) -> Text {
   sum = path.branches.map(bulb => "{puzzle.flow().current(bulb)}").join(" + ")
   total = puzzle.flow().current(path.trunk)
   "Shared path: {trunk} carries {sum} = {total} for {branches}. If {trunk} were unscrewed, they would go dark."
-}
-
-fn in_words(items: [Text]) -> Text {
-  if items.size <= 1 { return items.join("") }
-  "{items[..items.size - 1].join(", ")} and {items[items.size - 1]}"
-}
-
-fn wrap(sentence: Str, width: Size) -> List<Text> {
-  var lines = List<Text>()
-  for word in sentence.words() {
-    if edit lines.last() is some(line) and line.size + 1 + word.size <= width {
-      line.add(" {word}")
-    } else {
-      lines.push(word)
-    }
-  }
-
-  lines
 }

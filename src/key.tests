@@ -35,6 +35,3 @@ test "the key says how to read its arrows, numbers, ranks and reasons" {
     )
   )
 }
-
-expect in_words(["A"]) == "A" and in_words(["A", "B", "C"]) == "A, B and C"
-expect wrap("one two three four", 7) == ["one two", "three", "four"]

@@ -1,16 +1,19 @@
 // The layout that the sheet and its key share: a heading, a box of notes, and a card for each
-// puzzle.
+// puzzle. The pupils' marks have the same cards.
 import markup
 import ./diagram { View, diagram }
 import ./maker { Exercise }
 import ./svg { Spot }
 
 const margin = 30
-const inner_width = svg.page_width - 2 * margin
-const card_height = 278
+pub const inner_width = svg.page_width - 2 * margin
+pub const card_height = 278
 
 // Each card has a panel of this width, to the right of its diagram.
 pub const panel_width = 262
+
+// How many characters of small text fit across the panel.
+pub const note_width = 46
 
 // `notes` has up to six lines. `panel` fills in a card's panel, given the start of its heading.
 pub fn page(
@@ -36,17 +39,27 @@ pub fn page(
 
   for at, exercise in exercises {
     corner = Spot { x: margin, y: 236 + at * (card_height + 10) }
-    start = corner.moved(inner_width - panel_width - 14, 28)
-    frame: List<Html> = [
-      svg.box("card", corner, inner_width, card_height, rounding: 8),
-      diagram(exercise, view, corner.moved(42, 48)),
-      svg.text("heading", start, "{at + 1}. {exercise.scene.title}"),
-      svg.text("small quiet end", start.moved(panel_width, 0), exercise.level.title),
-    ]
-    shapes.push(svg.group("puzzle", frame + panel(exercise, start)))
+    shapes.push(card(at + 1, exercise, view, corner, start => panel(exercise, start)))
   }
 
   svg.page("{title} ({name})", shapes)
+}
+
+pub fn card(
+  number: Int,
+  exercise: Exercise,
+  view: View,
+  corner: Spot,
+  panel: fn(Spot) -> List<Html>,
+) -> Html {
+  start = corner.moved(inner_width - panel_width - 14, 28)
+  frame: List<Html> = [
+    svg.box("card", corner, inner_width, card_height, rounding: 8),
+    diagram(exercise, view, corner.moved(42, 48)),
+    svg.text("heading", start, "{number}. {exercise.scene.title}"),
+    svg.text("small quiet end", start.moved(panel_width, 0), exercise.level.title),
+  ]
+  svg.group("puzzle", frame + panel(start))
 }
 
 fn name_line(start: Spot) -> Html {

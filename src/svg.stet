@@ -4,7 +4,7 @@ import markup
 pub const page_width = 794
 pub const page_height = 1123
 
-const style: Html = embed "style.html"
+pub const style: Html = embed "style.html"
 
 // A position in pixels, from the top left of the page.
 pub data Spot { x: Int, y: Int }
