@@ -1,18 +1,28 @@
-// Saves sheets of wiring puzzles, each with its key and its table of currents.
+// Saves sheets of wiring puzzles, each with its key and its table of currents, or marks a class's
+// answers to them.
 import cli
 import io
+import ./answers { Refusal, read_class }
 import ./key { key }
 import ./listing { listing }
 import ./maker { Difficulty, is_good_sheet, make_exercises }
+import ./marks { marks }
+import ./report { one_line, report }
 import ./sheet { sheet }
 
 // Makes printable puzzles that ask which switches to close so that the right bulbs glow.
 data Options {
-  folder: cli.File,            // where to save the files
-  level: Difficulty = :mixed,  // how hard the puzzles are
-  seed: Seed?,                 // the first sheet's number, which is random if left out
-  sheets: SheetCount = 1,      // how many sheets to make, with three puzzles on each
-} where (seed else 0) <= Int.max_value() - (sheets - 1), "--sheets counts past the largest --seed"
+  folder: cli.File,    // where to save the files
+  level: Difficulty?,  // how hard the puzzles are, which is mixed if left out
+  seed: Seed?,         // the first sheet's number, which is random if left out
+  // how many sheets to make, with three puzzles on each, which is 1 if left out
+  sheets: SheetCount?,
+  mark: cli.File?,  // mark a CSV file's rows of name, sheet and three answers, and make no sheets
+}
+  where mark is none or (level is none and seed is none and sheets is none),
+    "--mark can't go with --level, --seed or --sheets",
+    (seed else 0) <= Int.max_value() - ((sheets else 1) - 1),
+    "--sheets counts past the largest --seed"
 
 type Seed = Int where it >= 0, "can't be negative"
 type SheetCount = u32 where it >= 1, "must be at least 1"
@@ -40,17 +50,51 @@ fn save(folder: Path, file_name: Str, contents: Str) {
   Console.print("{path}")
 }
 
-fn run(options: Options) {
+fn save_sheets(options: Options) {
   // A random seed has few digits, so that it's easy to type again.
   first_seed = options.seed else Random.below(1_000_000)
   io.make_folders(options.folder.path())
-  for at in 0..options.sheets {
-    save_sheet(options.folder.path(), options.level, first_seed + at)
+  for at in 0..(options.sheets else 1) {
+    save_sheet(options.folder.path(), options.level else :mixed, first_seed + at)
+  }
+}
+
+fn mark_class(folder: Path, file: Path) {
+  // A file with a bad row saves and prints nothing, and marks are only printed once they're saved.
+  claim before io.make_folders(_) { read_class returned _ }
+  claim before io.save(_, _) { read_class returned _ }
+  claim before Console.print(_) { io.save returned _ }
+
+  pupils = read_class(io.read_text(file))
+  path: Path = "{folder}/marks.html"
+  io.make_folders(folder)
+  io.save(path, marks(pupils))
+  Console.print(report(pupils))
+  Console.print("{path}")
+}
+
+fn run(options: Options) -> u8 {
+  file = options.mark else {
+    save_sheets(options)
+    return 0
+  }
+
+  mark_class(options.folder.path(), file.path()) catch Refusal(refusal) {
+    for problem in problems(refusal) { io.print_error(one_line("bulbs: {file.text()}: {problem}")) }
+    return 2
+  }
+
+  0
+}
+
+fn problems(refusal: Refusal) -> List<Text> {
+  match refusal {
+    :no_pupils => ["there are no pupils"]
+    :bad_rows(rows) => rows.map(row => "line {row.line}: {row.problems.join("; ")}")
   }
 }
 
 fn main() -> u8 {
   options = cli.read<Options>("bulbs") catch e { return cli.report(e) }
-  run(options) catch e { return io.report(1, "bulbs: {e}") }
-  0
+  run(options) catch e { io.report(1, "bulbs: {e}") }
 }

@@ -121,3 +121,167 @@ test "a file that can't be saved exits with 1, and isn't listed" with scenarios 
     expect result.stdout == "out/mixed-7-sheet.svg\n"
   })
 }
+
+test "a pupil's answers are marked, and the marks are saved" with scenarios {
+  with_tool(() => {
+    write_file("answers.csv", "Ann,mixed-7,S1 C D,S2 S4,\n")
+    stdout = """
+      Ann (mixed-7): 1/3
+        1. right, extra right
+        2. wrong: B glows
+        3. not tried
+      Class: right 1, not tried 1, short circuit 0, glows 1, cut off 0, bypassed 0, balanced 0
+      out/marks.html
+
+      """
+    expect run_command("out --mark answers.csv") == CommandResult { stdout }
+    expect read_file("out/marks.html")?.count("<section>") == some(1)
+  })
+}
+
+test "the extra is marked only for a right answer, and rows may share a name" with scenarios {
+  with_tool(() => {
+    write_file(
+      "answers.csv",
+      """
+        Ann,mixed-7,S1 C,S1 S2 S4 A,S1 S3 S4 A E
+        Ben,mixed-7,S1,S4 S2 S1 A E,S1 S3 S4 E A A S1
+        Ann,mixed-7,C D,S1 S2 S3 S4 A,S1 S2 S3 S4 S5
+
+        """,
+    )
+    stdout = """
+      Ann (mixed-7): 3/3
+        1. right, extra wrong
+        2. right, extra right
+        3. right, extra right
+      Ben (mixed-7): 3/3
+        1. right
+        2. right, extra wrong
+        3. right, extra right
+      Ann (mixed-7): 0/3
+        1. not tried
+        2. wrong: C bypassed, D bypassed
+        3. wrong: B bypassed, C bypassed, E bypassed
+      Class: right 6, not tried 1, short circuit 0, glows 0, cut off 0, bypassed 2, balanced 0
+      out/marks.html
+
+      """
+    expect run_command("out --mark answers.csv") == CommandResult { stdout }
+    expect read_file("out/marks.html")?.count("<section>") == some(3)
+  })
+}
+
+test "a wrong answer is a short, or lists its bulbs in letter order" with scenarios {
+  with_tool(() => {
+    write_file(
+      "answers.csv",
+      """
+        Cy,medium-34,,S2 S4 A,
+        Dee,medium-34,,S1 S4,
+        Ed,hard-15,S1 S4 S5,,
+        Flo,hard-4,S1 S3,,
+
+        """,
+    )
+    stdout = """
+      Cy (medium-34): 0/3
+        1. not tried
+        2. wrong: short circuit
+        3. not tried
+      Dee (medium-34): 0/3
+        1. not tried
+        2. wrong: A glows, C balanced
+        3. not tried
+      Ed (hard-15): 0/3
+        1. wrong: B glows, C balanced, E balanced
+        2. not tried
+        3. not tried
+      Flo (hard-4): 0/3
+        1. wrong: C glows, D glows, E cut off, F glows
+        2. not tried
+        3. not tried
+      Class: right 0, not tried 8, short circuit 1, glows 3, cut off 1, bypassed 0, balanced 2
+      out/marks.html
+
+      """
+    expect run_command("out --mark answers.csv") == CommandResult { stdout }
+    expect read_file("out/marks.html")?.count("<section>") == some(4)
+  })
+}
+
+test "a file is read as a spreadsheet saves it" with scenarios {
+  with_tool(() => {
+    write_file(
+      "7b/answers.csv",
+      "\u{feff}\"Okafor, Zoë <7B>\", MIXED-7 , s1  d c ,s4,S1 s3\r\n,,,,\r\n\r\n\"Jo \"\"JJ\"\" Li\",easy-37,S1 S2,,\r\n",
+    )
+    stdout = """
+      Okafor, Zoë <7B> (mixed-7): 1/3
+        1. right, extra right
+        2. wrong: B glows, D cut off
+        3. wrong: D glows, F glows
+      Jo "JJ" Li (easy-37): 0/3
+        1. wrong: B bypassed, C glows
+        2. not tried
+        3. not tried
+      Class: right 1, not tried 2, short circuit 0, glows 3, cut off 1, bypassed 1, balanced 0
+      marked/7b/marks.html
+
+      """
+    expect run_command("marked/7b --mark 7b/answers.csv") == CommandResult { stdout }
+    expect read_file("marked/7b/marks.html")?.count("<section>") == some(2)
+  })
+}
+
+// Checks that marking these rows prints and saves nothing and exits with 2, and returns the errors.
+fn refusal_of(rows: Str, options: Str = "") -> Text {
+  write_file("answers.csv", rows)
+  write_file("out/marks.html", "earlier")
+  result = run_command("out --mark answers.csv{options}")
+  expect result.exit_code == 2 and result.stdout == ""
+  expect read_file("out/marks.html") == some("earlier")
+  result.stderr
+}
+
+test "each bad row is reported on a line of its own, and nothing is marked" with scenarios {
+  with_tool(() => {
+    expect refusal_of("Ann,mixed-7,S1,S4,S5\n\nBen,mixed-7,S4,S4,S5\n")
+      == "bulbs: answers.csv: line 3: puzzle 1 has no switch or bulb \"S4\"\n"
+    rows = "Ann,mixed-7,S1,S4\nBen,mixed-7,S1,S4,S5\nCy,easy-9223372036854775808,S1,S1,S1\n"
+    expect refusal_of(rows) == """
+      bulbs: answers.csv: line 1: it has 4 cells, and needs 5: name, sheet and three answers
+      bulbs: answers.csv: line 3: there's no sheet "easy-9223372036854775808" (a sheet has a name like mixed-7)
+
+      """
+    expect refusal_of("Ann,\"mixed\n7\",,,").lines().size == 1
+    expect refusal_of(",,,,\r\n") == "bulbs: answers.csv: there are no pupils\n"
+  })
+}
+
+test "--mark goes with none of the options for making sheets, even at their defaults"
+    with scenarios {
+  with_tool(() => {
+    option = each(" --level mixed", " --seed 0", " --sheets 1")
+    expect refusal_of("Ann,mixed-7,S1,S4,S5\n", option).contains("--mark can't go with")
+  })
+}
+
+test "answers that can't be read exit with 1" with scenarios {
+  with_tool(() => {
+    write_file("latin.csv", concat(["Zo", [u8(0xeb)], ",mixed-7,,,\n"]))
+    file = each("missing.csv", "latin.csv")
+    result = run_command("out --mark {file}")
+    expect result.exit_code == 1 and result.stdout == "" and result.stderr.contains(file)
+    expect read_file("out/marks.html") is none
+  })
+}
+
+test "marks that can't be saved exit with 1, and aren't printed" with scenarios {
+  with_tool(() => {
+    write_file("answers.csv", "Ann,mixed-7,S1,,\n")
+    write_file("out/marks.html/in-the-way", "")
+    result = run_command("{each("out", "taken")} --mark answers.csv")
+    expect result.exit_code == 1 and result.stdout == "" and result.stderr.starts_with("bulbs: ")
+  })
+}
