@@ -32,7 +32,7 @@ fn legend() -> Html {
 const short_note = "The thick red path joins + to − through only wires and closed switches, so no bulb glows. There may be other such paths too."
 
 const ring_note =
-  "Dashed blue wires make a ring. Nothing says how current divides there, so it has no arrows."
+  "Dashed blue wires make a ring, with no arrows: nothing says how current divides there."
 
 pub fn marks(pupils: [Pupil]) -> Text {
   whole: Html = """

@@ -237,7 +237,8 @@ def mark_flow(card, parts, currents):
 
     # Each live part has one arrow, and a symbol has a lead on both sides.
     live_symbols = sum(currents[name] != 0 for name in parts if isinstance(name, str))
-    assert len(find(card, "arrow")) == len(find(card, "live")) - live_symbols > 0
+    assert len(find(card, "arrow")) == len(find(card, "live")) - live_symbols
+    assert bool(find(card, "arrow")) == bool(lit(currents))
     for arrow in find(card, "arrow"):
         tip, left, right = [tuple(map(int, pair.split(","))) for pair in arrow.get("points").split()]
         tail = ((left[0] + right[0]) / 2, (left[1] + right[1]) / 2)
@@ -377,10 +378,11 @@ def mark_files(level, first_seed, count):
 
 
 reasons_seen = set()
-for level in "mixed", "easy", "medium", "hard":
-    mark_files(level, 0, int(sys.argv[1]) if len(sys.argv) > 1 else 12)
+if __name__ == "__main__":
+    for level in "mixed", "easy", "medium", "hard":
+        mark_files(level, 0, int(sys.argv[1]) if len(sys.argv) > 1 else 12)
 
-# About one hard sheet in 300 has a balanced bulb. If the search changes, find two that still do.
-for seed in 270, 312:
-    mark_files("hard", seed, 1)
-assert reasons_seen == {"cut off", "bypassed", "balanced"}
+    # About one hard sheet in 300 has a balanced bulb. If the search changes, find two that still do.
+    for seed in 270, 312:
+        mark_files("hard", seed, 1)
+    assert reasons_seen == {"cut off", "bypassed", "balanced"}
