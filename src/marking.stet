@@ -53,9 +53,15 @@ fn mark_extra(puzzle: Puzzle, named: [Size]) -> Extra {
   claim is_fair_extra(puzzle, named, result)
 
   if named.is_empty() { return :not_tried }
-  brightest = puzzle.circuit().bulbs().filter(bulb => puzzle.survey.rank(puzzle.answer, bulb) == 1)
+  brightest = brightest_bulbs(puzzle)
   is_exact = named.all(bulb => brightest.has(bulb)) and brightest.all(bulb => named.has(bulb))
   if is_exact { :right } else { :wrong }
+}
+
+fn brightest_bulbs(puzzle: Puzzle) -> List<Size> {
+  claim every bulb: Size { result.has(bulb) == is_brightest(puzzle, bulb) }
+
+  puzzle.circuit().bulbs().filter(bulb => puzzle.survey.rank(puzzle.answer, bulb) == 1)
 }
 
 // The bulb does what the fault says in this setting, and the goal asks for the opposite.

@@ -4,6 +4,7 @@
 import ./circuit { Circuit, Part, Setting, minus, plus }
 import ./flow { Flow, is_solution, leaving, obeys_laws, outflow }
 import ./puzzle { Puzzle, shows }
+import ./rings { is_ring_part, splits_at }
 
 // However a pupil works out the currents, the goal is met by the answer and by nothing else.
 pub proof fn only_the_answer_works(puzzle: Puzzle, setting: Setting, flow: Flow) {
@@ -77,6 +78,82 @@ pub proof fn currents_are_unique(circuit: Circuit, setting: Setting, a: Flow, b:
   zero_squares(circuit.parts, a.currents, b.currents, drive(b), drive(a), circuit.parts.size)
 }
 
+// They agree about a wire or a closed switch too, unless it's on a ring. So its arrow is no guess.
+pub proof fn only_rings_leave_a_choice(
+  circuit: Circuit,
+  setting: Setting,
+  at: Size,
+  a: Flow,
+  b: Flow,
+) {
+  require obeys_laws(circuit, setting, a), obeys_laws(circuit, setting, b), at < circuit.parts.size
+  claim if not is_ring_part(circuit, setting, at) {
+    a.currents[at] * drive(b) == b.currents[at] * drive(a)
+  }
+
+  currents_are_unique(circuit, setting, a, b)
+  prove every sides: List<Int> {
+    if circuit.parts[at].role(setting) is :conductor and splits_at(circuit, setting, at, sides) {
+      a.currents[at] * drive(b) == b.currents[at] * drive(a)
+    }
+  } by {
+    across_a_split(circuit, setting, at, sides, a, b)
+  }
+}
+
+// All else that passes between the two sides goes through a bulb or the generator, and is fixed.
+proof fn across_a_split(
+  circuit: Circuit,
+  setting: Setting,
+  at: Size,
+  sides: [Int],
+  a: Flow,
+  b: Flow,
+) {
+  require obeys_laws(circuit, setting, a), obeys_laws(circuit, setting, b)
+  require splits_at(circuit, setting, at, sides), circuit.parts[at].role(setting) is :conductor
+  claim a.currents[at] * drive(b) == b.currents[at] * drive(a)
+
+  currents_are_unique(circuit, setting, a, b)
+  reciprocity(circuit, setting, a, b)
+  only_terminals_give_power(circuit, setting, sides, a, circuit.node_count)
+  only_terminals_give_power(circuit, setting, sides, b, circuit.node_count)
+  only_the_split_differs(circuit, setting, at, sides, a, b, circuit.parts.size)
+}
+
+proof fn only_the_split_differs(
+  circuit: Circuit,
+  setting: Setting,
+  at: Size,
+  sides: [Int],
+  a: Flow,
+  b: Flow,
+  count: Int,
+) {
+  require obeys_laws(circuit, setting, a), obeys_laws(circuit, setting, b)
+  require splits_at(circuit, setting, at, sides), 0 <= count <= circuit.parts.size
+
+  spec step = sides[circuit.parts[at].from] - sides[circuit.parts[at].to]
+
+  claim power(circuit.parts, sides, a.currents, count, circuit.node_count) * drive(b)
+      - power(circuit.parts, sides, b.currents, count, circuit.node_count) * drive(a)
+    == if at < count {
+      step * (a.currents[at] * drive(b) - b.currents[at] * drive(a))
+    } else {
+      0
+    }
+
+  if count == 0 {
+    no_parts_no_power(circuit.parts, sides, a.currents, circuit.node_count)
+    no_parts_no_power(circuit.parts, sides, b.currents, circuit.node_count)
+  } else {
+    currents_are_unique(circuit, setting, a, b)
+    only_the_split_differs(circuit, setting, at, sides, a, b, count - 1)
+    power_step(circuit.parts, sides, a.currents, count - 1, circuit.node_count)
+    power_step(circuit.parts, sides, b.currents, count - 1, circuit.node_count)
+  }
+}
+
 spec fn drive(flow: Flow) -> Int { flow.volts[plus] - flow.volts[minus] }
 
 // Two lawful flows find the same resistance between the terminals.
@@ -95,7 +172,7 @@ proof fn power_balance(circuit: Circuit, setting: Setting, a: Flow, b: Flow) {
   claim products(circuit.parts, a.currents, b.currents, circuit.parts.size) == drive(a) * b.supply
 
   only_bulbs_take_power(circuit, setting, a, b, circuit.parts.size)
-  only_terminals_give_power(circuit, setting, a, b, circuit.node_count)
+  only_terminals_give_power(circuit, setting, a.volts, b, circuit.node_count)
 }
 
 // The sum of xs * ys over the bulbs among the first `count` parts.
@@ -151,15 +228,18 @@ proof fn only_bulbs_take_power(circuit: Circuit, setting: Setting, a: Flow, b: F
 proof fn only_terminals_give_power(
   circuit: Circuit,
   setting: Setting,
-  a: Flow,
-  b: Flow,
+  volts: [Int],
+  flow: Flow,
   nodes: Int,
 ) {
-  require obeys_laws(circuit, setting, a), obeys_laws(circuit, setting, b)
+  require obeys_laws(circuit, setting, flow), volts.size == circuit.node_count
   require 2 <= nodes <= circuit.node_count
-  claim power(circuit.parts, a.volts, b.currents, circuit.parts.size, nodes) == drive(a) * b.supply
+  claim power(circuit.parts, volts, flow.currents, circuit.parts.size, nodes)
+    == (volts[plus] - volts[minus]) * flow.supply
 
-  if nodes > 2 { only_terminals_give_power(circuit, setting, a, b, nodes - 1) }
+  if nodes > 2 {
+    only_terminals_give_power(circuit, setting, volts, flow, nodes - 1)
+  }
 }
 
 // The sum of (xs * p - ys * q) squared, over the bulbs among the first `count` parts.

@@ -14,11 +14,16 @@ pub spec fn splits_at(circuit: Circuit, setting: Setting, at: Size, values: [Int
 }
 
 // A wire or a closed switch is on a ring if its ends would still be joined without it.
+pub spec fn is_ring_part(circuit: Circuit, setting: Setting, at: Size) -> Bool {
+  require at < circuit.parts.size
+
+  circuit.parts[at].role(setting) is :conductor
+    and not any values: List<Int> { splits_at(circuit, setting, at, values) }
+}
+
 pub fn is_on_ring(circuit: Circuit, setting: Setting, at: Size) -> Bool {
   require at < circuit.parts.size
-  claim result
-    == (circuit.parts[at].role(setting) is :conductor
-      and not any values: List<Int> { splits_at(circuit, setting, at, values) })
+  claim result == is_ring_part(circuit, setting, at)
 
   part = circuit.parts[at]
   if part.role(setting) is not :conductor { return false }
