@@ -114,8 +114,9 @@ proof fn across_a_split(
   require splits_at(circuit, setting, at, sides), circuit.parts[at].role(setting) is :conductor
   claim a.currents[at] * drive(b) == b.currents[at] * drive(a)
 
-  currents_are_unique(circuit, setting, a, b)
   reciprocity(circuit, setting, a, b)
+
+  // With `sides` in place of voltages, each flow's power is what its generator sends across.
   only_terminals_give_power(circuit, setting, sides, a, circuit.node_count)
   only_terminals_give_power(circuit, setting, sides, b, circuit.node_count)
   only_the_split_differs(circuit, setting, at, sides, a, b, circuit.parts.size)

@@ -115,14 +115,10 @@ pub fn Survey.rank(self, setting: Setting, bulb: Size) -> Int {
   currents = @flows[setting].currents
   prove every other in @circuit.bulbs() {
     is_brighter(@flows[setting], other, bulb) == (currents[other].abs() > currents[bulb].abs())
-  } by {
-    squares_keep_order(currents[other], currents[bulb])
   }
 
   1 + @circuit.bulbs().count(other => currents[other].abs() > currents[bulb].abs())
 }
-
-proof fn squares_keep_order(a: Int, b: Int) { claim (a * a > b * b) == (a.abs() > b.abs()) }
 
 // Returns all the bulbs, the brightest first.
 pub fn Survey.ranking(self, setting: Setting) -> List<Size> {
