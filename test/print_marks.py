@@ -41,6 +41,10 @@ MEASURE = """<script>
 const box = shape => shape.getBoundingClientRect();
 const holds = (a, b) => a.left <= b.left + 1 && a.top <= b.top + 1 && b.right <= a.right + 1 && b.bottom <= a.bottom + 1;
 const overlap = (a, b) => a.left < b.right && b.left < a.right && a.top < b.bottom - 2 && b.top < a.bottom - 2;
+const looks = {
+  live: "rgb(217, 83, 11) none", idle: "rgb(154, 160, 174) none",
+  ring: "rgb(22, 98, 196) 6px, 4px", short: "rgb(196, 0, 29) none",
+};
 const results = [...document.querySelectorAll("section")].map(page => {
   const name = page.querySelector("h1"), faults = [];
   if (!holds(box(name), box(name.firstChild))) faults.push("the name is cut short");
@@ -52,6 +56,11 @@ const results = [...document.querySelectorAll("section")].map(page => {
     for (const shape of panel) {
       if (!holds(frame, box(shape))) faults.push(shape.textContent + " is outside its card");
       if (panel.some(other => other != shape && overlap(box(shape), box(other)))) faults.push(shape.textContent + " overlaps");
+    }
+  }
+  for (const [kind, look] of Object.entries(looks)) {
+    for (const style of [...page.querySelectorAll("line." + kind)].map(line => getComputedStyle(line))) {
+      if (`${style.stroke} ${style.strokeDasharray}` != look) faults.push(kind + " isn't as the page says");
     }
   }
   return [name.innerText, faults];
