@@ -46,7 +46,8 @@
 - A bad row is reported once, with all that's wrong with it, under the line on which it starts. A
   broken quote ends the list.
 - A name's control characters are printed as spaces, so that it keeps to its line. On the page, a line
-  break in a name shows as a space, and a long name wraps and makes the puzzles smaller.
+  break in a name shows as a space, and a long name wraps and makes the puzzles smaller. One that
+  would fill more than half the page is cut short there.
 - The marks are printed only once marks.html is saved.
 - A short's path has no arrows, and the other wires are drawn plain, since they may carry current too.
 - Every ring is drawn as one, even if no current reaches it.
