@@ -50,4 +50,4 @@
   would fill more than half the page is cut short there.
 - The marks are printed only once marks.html is saved.
 - A short's path has no arrows, and the other wires are drawn plain, since they may carry current too.
-- Every ring is drawn as one, even if no current reaches it.
+- Except in a short, every ring is drawn as one, even if no current reaches it.
