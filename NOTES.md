@@ -1,8 +1,9 @@
 # Notes
 
 ## Open questions
-- Should `--mark` read a file that isn't UTF-8, as a spreadsheet's plain "CSV" may be if a name has an
-  accent? Here it can't be read, and gives 1, since a guess at the encoding could misspell a name.
+- What should a hint say when the key closes just one switch, as in about one puzzle in eight? "Close 1
+  of the 3 switches, including S1" is the whole answer, which rule 7 hides. So here that hint names no
+  switch: "Hint: close 1 of the 3 switches."
 
 ## Rules that must always hold
 1. Exactly one switch setting lights the requested bulbs and no others.
@@ -18,6 +19,8 @@
    setting is true of it.
 10. Pupils can try again: a wrong or untried puzzle shows only its diagram, its goal and what their
     own setting does.
+11. Every hint is true of the key's setting, and the printed one is the sheet's.
+12. `--hints` changes only a sheet's lines of story, so a class with both kinds is marked together.
 
 ## Other rules
 - A shared path is a glowing bulb that carries all the current of two or more other branches of
@@ -51,3 +54,4 @@
 - The marks are printed only once marks.html is saved.
 - A short's path has no arrows, and the other wires are drawn plain, since they may carry current too.
 - Except in a short, every ring is drawn as one, even if no current reaches it.
+- A sheet's hints are printed only once its three files are saved.

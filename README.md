@@ -27,8 +27,9 @@ before you build a puzzle from real parts.
 ## Marking a class
     tmp/bulbs tmp/class --mark answers.csv
 
-This doesn't need the sheets' files. answers.csv is comma-separated UTF-8, as a spreadsheet saves
-it, with no heading. Each row has a name, a sheet and three answers:
+This doesn't need the sheets' files. answers.csv is comma-separated, with no heading. Have your
+spreadsheet save it as "CSV UTF-8": a file that isn't UTF-8 is refused, and the exit code is 1. Each
+row has a name, a sheet and three answers:
 
     Ann,mixed-7,S1 C D,S2 S4,
 
