@@ -1,6 +1,5 @@
 // The teacher's page, with each answer, its currents, the bulbs by brightness and what to notice.
 import markup
-import ./circuit { is_closed }
 import ./ideas { Bypass, SharedPath }
 import ./labels { bulb_label, switch_label }
 import ./maker { Exercise }
@@ -42,12 +41,7 @@ fn panel(exercise: Exercise, start: Spot) -> List<Html> {
 }
 
 fn answer_sentence(puzzle: Puzzle) -> Text {
-  var closed = List<Text>()
-  for switch in 0..puzzle.circuit().switch_count {
-    if is_closed(puzzle.answer, switch) { closed.push(switch_label(switch)) }
-  }
-
-  "Close only {in_words(closed)}."
+  "Close only {in_words(puzzle.closed_switches().map(switch => switch_label(switch)))}."
 }
 
 // There's room for one example of each idea.

@@ -1,5 +1,5 @@
 // A circuit that's been solved for every setting, and the goals that exactly one setting meets.
-import ./circuit { Circuit, Setting }
+import ./circuit { Circuit, Setting, is_closed }
 import ./flow { Flow, is_solution }
 import ./solver
 
@@ -72,6 +72,16 @@ pub fn Puzzle.with_answer(survey: Survey, answer: Setting) -> Puzzle? {
 pub fn Puzzle.circuit(self) -> read Circuit { @survey.circuit }
 
 pub fn Puzzle.flow(self) -> read Flow { @survey.flows[@answer] }
+
+// Returns the numbers of the switches that the answer closes, the lowest first.
+pub fn Puzzle.closed_switches(self) -> List<Size> {
+  var closed = List<Size>()
+  for switch in 0..@circuit().switch_count {
+    if is_closed(@answer, switch) { closed.push(switch) }
+  }
+
+  closed
+}
 
 // Whether the part is a bulb, and has a current in the answer.
 pub spec fn Puzzle.glows(self, part: Int) -> Bool {
