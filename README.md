@@ -24,6 +24,22 @@ Every goal depends on a bypassed bulb or a shared path, and every sheet has both
 sure to be safe: **a wrong setting may short the generator**, so look at the table of currents
 before you build a puzzle from real parts.
 
+## Hints
+    tmp/bulbs tmp/class --seed 7 --hints
+
+Each puzzle then has a hint in place of its line of story. A sheet's hints are also printed after its
+three paths, for you to read out:
+
+      1. Hint: close 1 of the 3 switches.
+      2. Hint: close 3 of the 4 switches, including S1.
+      3. Hint: close 3 of the 5 switches, including S1.
+
+A hint says how many switches the key closes, and names the lowest-numbered of them. If there's only
+one, it isn't named, since that would be the whole answer.
+
+Nothing else in the files changes, so a class can have both kinds of sheet and be marked together.
+Nor do their names, so save the two kinds in different folders if they share a number.
+
 ## Marking a class
     tmp/bulbs tmp/class --mark answers.csv
 
@@ -61,7 +77,7 @@ of wires and closed switches is dashed in blue, with no arrows. An untried diagr
 A row is bad if it has the wrong number of cells, a broken quote, no name, a sheet that can't be
 made, or a word that isn't one of that puzzle's switches or bulbs. Each is reported with its line,
 nothing is marked or saved, and the exit code is 2. It's also 2 for a file with no pupils, and for
-`--mark` with `--level`, `--seed` or `--sheets`. It's 1 if a file can't be read or saved.
+`--mark` with `--level`, `--seed`, `--sheets` or `--hints`. It's 1 if a file can't be read or saved.
 
 ## What's proved
 These are about the circuit as the program holds it, with ideal wires and equal resistances. The

@@ -3,6 +3,7 @@
 import cli
 import io
 import ./answers { Refusal, read_class }
+import ./hint { hint }
 import ./key { key }
 import ./listing { listing }
 import ./maker { Difficulty, is_good_sheet, make_exercises }
@@ -17,9 +18,11 @@ data Options {
   seed: Seed?,         // the first sheet's number, which is random if left out
   // how many sheets to make, with three puzzles on each, which is 1 if left out
   sheets: SheetCount?,
+  hints: Bool,      // give each puzzle a hint in place of its story, and print the hints
   mark: cli.File?,  // mark a CSV file's rows of name, sheet and three answers, and make no sheets
 }
-  where mark is none or (level is none and seed is none and sheets is none),
+  where mark is none or not hints, "--mark can't go with --hints",
+    mark is none or (level is none and seed is none and sheets is none),
     "--mark can't go with --level, --seed or --sheets",
     (seed else 0) <= Int.max_value() - ((sheets else 1) - 1),
     "--sheets counts past the largest --seed"
@@ -30,18 +33,23 @@ type SheetCount = u32 where it >= 1, "must be at least 1"
 Options is cli.Cli { folder as "FOLDER", level as "--level" }
 
 // No sheet is drawn unless every goal on it depends on a bypassed bulb or a shared path.
-claim before sheet(_, exercises) { is_good_sheet(exercises) }
+claim before sheet(_, exercises, _) { is_good_sheet(exercises) }
 
 // Every sheet's number is one that --seed accepts, so that its key can be made again.
-claim before save_sheet(_, _, seed) { Seed.of(seed) is not none }
+claim before save_sheet(_, _, seed, _) { Seed.of(seed) is not none }
 
-// A sheet's name decides all that's on it, so a later run can't leave a sheet with another's key.
-fn save_sheet(folder: Path, level: Difficulty, seed: Int) {
+// A sheet's name decides its puzzles, so a later run can't leave a sheet with another's key.
+fn save_sheet(folder: Path, level: Difficulty, seed: Int, has_hints: Bool) {
   name = "{level.name}-{seed}"
   exercises = make_exercises(level, seed)
-  save(folder, "{name}-sheet.svg", sheet(name, exercises))
+  save(folder, "{name}-sheet.svg", sheet(name, exercises, has_hints))
   save(folder, "{name}-key.svg", key(name, exercises))
   save(folder, "{name}-currents.txt", listing(name, exercises))
+  if has_hints {
+    for at, exercise in exercises {
+      Console.print("  {at + 1}. {hint(exercise.puzzle).sentence()}")
+    }
+  }
 }
 
 fn save(folder: Path, file_name: Str, contents: Str) {
@@ -55,7 +63,7 @@ fn save_sheets(options: Options) {
   first_seed = options.seed else Random.below(1_000_000)
   io.make_folders(options.folder.path())
   for at in 0..(options.sheets else 1) {
-    save_sheet(options.folder.path(), options.level else :mixed, first_seed + at)
+    save_sheet(options.folder.path(), options.level else :mixed, first_seed + at, options.hints)
   }
 }
 

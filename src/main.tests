@@ -122,6 +122,78 @@ test "a file that can't be saved exits with 1, and isn't listed" with scenarios 
   })
 }
 
+test "a sheet's hints are printed after its paths, and it's marked like any other" with scenarios {
+  with_tool(() => {
+    hints = """
+        1. Hint: close 2 of the 3 switches, including S1.
+        2. Hint: close 3 of the 4 switches, including S2.
+        3. Hint: close 2 of the 5 switches, including S2.
+
+      """
+    expect run_command("out --seed 6") == CommandResult { stdout: saved("mixed-6") }
+    expect run_command("out --seed 6 --hints") == CommandResult { stdout: saved("mixed-6") + hints }
+
+    write_file("answers.csv", "Ann,mixed-6,S1 S3,S2 S3 S4,S2 S4\n")
+    stdout = """
+      Ann (mixed-6): 2/3
+        1. right
+        2. right
+        3. wrong: C cut off, E bypassed, F cut off
+      Class: right 2, not tried 0, short circuit 0, glows 0, cut off 1, bypassed 1, balanced 0
+      out/marks.html
+
+      """
+    expect run_command("out --mark answers.csv") == CommandResult { stdout }
+  })
+}
+
+test "--hints goes with --level, --seed and --sheets" with scenarios {
+  with_tool(() => {
+    hard = """
+      7b/help/hard-4-sheet.svg
+      7b/help/hard-4-key.svg
+      7b/help/hard-4-currents.txt
+        1. Hint: close 2 of the 5 switches, including S2.
+        2. Hint: close 4 of the 5 switches, including S1.
+        3. Hint: close 3 of the 5 switches, including S1.
+      7b/help/hard-5-sheet.svg
+      7b/help/hard-5-key.svg
+      7b/help/hard-5-currents.txt
+        1. Hint: close 3 of the 5 switches, including S3.
+        2. Hint: close 2 of the 5 switches, including S1.
+        3. Hint: close 3 of the 5 switches, including S1.
+
+      """
+    expect run_command("7b/help --hints --level hard --seed 4 --sheets 2")
+      == CommandResult { stdout: hard }
+    easy = """
+        1. Hint: close 2 of the 3 switches, including S2.
+        2. Hint: close 2 of the 3 switches, including S1.
+        3. Hint: close 2 of the 3 switches, including S2.
+
+      """
+    expect run_command("out --level easy --hints --seed 5")
+      == CommandResult { stdout: saved("easy-5") + easy }
+    medium = """
+        1. Hint: close 2 of the 4 switches, including S3.
+        2. Hint: close 2 of the 4 switches, including S1.
+        3. Hint: close 3 of the 4 switches, including S2.
+
+      """
+    expect run_command("out --level medium --seed 1 --hints")
+      == CommandResult { stdout: saved("medium-1") + medium }
+  })
+}
+
+test "a sheet that can't be saved whole has no hints printed" with scenarios {
+  with_tool(() => {
+    write_file("out/mixed-6-currents.txt/in-the-way", "")
+    result = run_command("out --seed 6 --hints")
+    expect result.exit_code == 1
+    expect result.stdout == "out/mixed-6-sheet.svg\nout/mixed-6-key.svg\n"
+  })
+}
+
 test "a pupil's answers are marked, and the marks are saved" with scenarios {
   with_tool(() => {
     write_file("answers.csv", "Ann,mixed-7,S1 C D,S2 S4,\n")
@@ -264,6 +336,14 @@ test "--mark goes with none of the options for making sheets, even at their defa
   with_tool(() => {
     option = each(" --level mixed", " --seed 0", " --sheets 1")
     expect refusal_of("Ann,mixed-7,S1,S4,S5\n", option).contains("--mark can't go with")
+  })
+}
+
+test "--mark with --hints is refused by that name, whatever else is given" with scenarios {
+  with_tool(() => {
+    options = each(" --hints", " --seed 6 --hints")
+    expect refusal_of("Ann,mixed-6,S1 S3,S2 S3 S4,S2 S4\n", options)
+      .contains("--mark can't go with --hints")
   })
 }
 

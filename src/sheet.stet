@@ -1,6 +1,7 @@
 // The pupils' page, with the rules, the diagrams, the goals and boxes for the answers.
 import markup
 import ./diagram
+import ./hint { hint }
 import ./labels { bulb_label, switch_label }
 import ./maker { Exercise }
 import ./page { page, panel_width }
@@ -15,17 +16,29 @@ const rules: [Str; 6] = [
   "• Never short the generator by joining its + to its − through only wires and closed switches.",
 ]
 
-pub fn sheet(name: Str, exercises: [Exercise]) -> Text {
-  page("Which Bulbs Will Glow?", name, rules, exercises, :unsolved, panel, has_name_line: true)
+pub fn sheet(name: Str, exercises: [Exercise], has_hints: Bool = false) -> Text {
+  page(
+    "Which Bulbs Will Glow?",
+    name,
+    rules,
+    exercises,
+    :unsolved,
+    (exercise, start) => panel(exercise, start, has_hints),
+    has_name_line: true,
+  )
 }
 
-fn panel(exercise: Exercise, start: Spot) -> List<Html> {
-  goal(exercise, start) + answer_boxes(exercise.puzzle.circuit().switch_count, start.moved(0, 172))
+fn panel(exercise: Exercise, start: Spot, has_hint: Bool) -> List<Html> {
+  line: Text = if has_hint { hint(exercise.puzzle).sentence() } else { exercise.scene.story }
+  story: List<Html> = [svg.text("story", start.moved(0, 19), line)]
+  story
+    + goal(exercise, start)
+    + answer_boxes(exercise.puzzle.circuit().switch_count, start.moved(0, 172))
 }
 
 fn goal(exercise: Exercise, start: Spot) -> List<Html> {
   puzzle = exercise.puzzle
-  var shapes: List<Html> = [svg.text("story", start.moved(0, 19), exercise.scene.story)]
+  var shapes = List<Html>()
   for at, bulb in puzzle.circuit().bulbs() {
     row = start.moved(0, 45 + 20 * at)
     (class, wish) = if puzzle.goal[bulb] {

@@ -19,6 +19,19 @@ test "a sheet has a line for the pupil's name, and its key doesn't" {
   expect not key("test", []).contains("Name:")
 }
 
+test "hints take the place of the stories, and change nothing else" {
+  exercises = make_exercises(each(Difficulty.all), each(6, 7))
+  var expected = sheet("test", exercises)
+  expect not expected.contains("Hint")
+  for exercise in exercises {
+    story: Html = "{exercise.scene.story}"
+    expect expected.count(story.text()) == 1
+    expected = expected.replace(story.text(), hint(exercise.puzzle).sentence())
+  }
+
+  expect sheet("test", exercises, has_hints: true) == expected
+}
+
 // Returns the page's lines apart from the list of goals, and then each row of that list.
 fn split_wishes(drawn: Str) -> (List<Text>, List<Text>) {
   var rest = List<Text>(), wishes = List<Text>(), is_in_wish = false
