@@ -36,6 +36,14 @@ pub fn is_closed(setting: Setting, number: Size) -> Bool {
   number < 56 and ((setting >> number) & 1) == 1
 }
 
+// How many of the first `count` switches the setting closes.
+pub spec fn closed_among(setting: Setting, count: Int) -> Int {
+  require 0 <= count <= 55
+
+  if count == 0 { return 0 }
+  closed_among(setting, count - 1) + if is_closed(setting, count - 1) { 1 } else { 0 }
+}
+
 pub fn Part.role(self, setting: Setting) -> Role {
   match @kind {
     :wire => :conductor

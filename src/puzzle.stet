@@ -1,5 +1,5 @@
 // A circuit that's been solved for every setting, and the goals that exactly one setting meets.
-import ./circuit { Circuit, Setting, is_closed }
+import ./circuit { Circuit, Setting, closed_among, is_closed }
 import ./flow { Flow, is_solution }
 import ./solver
 
@@ -75,8 +75,17 @@ pub fn Puzzle.flow(self) -> read Flow { @survey.flows[@answer] }
 
 // Returns the numbers of the switches that the answer closes, the lowest first.
 pub fn Puzzle.closed_switches(self) -> List<Size> {
+  claim result.size == closed_among(@answer, @circuit().switch_count)
+  claim every switch: Size {
+    result.has(switch) == (switch < @circuit().switch_count and is_closed(@answer, switch))
+  }
+
+  claim every at in 1..result.size { result[at - 1] < result[at] }
+
   var closed = List<Size>()
   for switch in 0..@circuit().switch_count {
+    invariant closed.size == closed_among(@answer, switch)
+
     if is_closed(@answer, switch) { closed.push(switch) }
   }
 
