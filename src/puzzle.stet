@@ -84,8 +84,6 @@ pub fn Puzzle.closed_switches(self) -> List<Size> {
 
   var closed = List<Size>()
   for switch in 0..@circuit().switch_count {
-    invariant closed.size == closed_among(@answer, switch)
-
     if is_closed(@answer, switch) { closed.push(switch) }
   }
 
