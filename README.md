@@ -104,6 +104,9 @@ proofs stop before anything is drawn or written out, and don't show that a run f
 - Of a circuit's goals that the search finds suitable, it chooses one for which it counts the most
   brightnesses. The counting, and that it overlooks no suitable goal, are only tested.
 - Every sheet that's saved is made from a number that `--seed` can hold (src/main.stet).
+- A hint's two numbers are true of the key's setting. It names a switch exactly when the key closes
+  more than one, and that's the lowest. Some other setting always does as the hint says too
+  (src/hint.stet). Its words, and putting them on the sheet and printing them, are only tested.
 - An answer is marked right exactly when it's the key's setting, which is exactly when it lights just
   the goal's bulbs, and the score counts those. Any other is not tried if it has no switch, a short
   circuit if it's one, and else lists every bulb that misses its goal, in order, with what it truly
@@ -122,12 +125,17 @@ The program stops if one of these checks fails, and the proofs rely on them.
 - That the search finds puzzles, that a sheet's three are different, and that their bulbs and
   switches meet the rules in NOTES.md.
 - That no key's answer has a ring of wires and closed switches.
-- That the sheet states its assumptions, and that nothing on it but the goal depends on the answer.
+- That the sheet states its assumptions, and that nothing on it but the goal and any hint depends on
+  the answer.
 - That the files show what was solved. test/solve_pictures.py reads each circuit back from the lines
   in the SVG, checks that no wires cross, and solves it by another method. It then checks the goal's
   words and small bulbs, the table, and the key's arrows, ranking, bars, halos, reasons and every
   word of its notes. It does 50 sheets, or more if it's given a number. It reads the colors from the
   style, and doesn't render the page, so it wouldn't notice text that overlaps.
+- That a sheet's hints are true of its pictures, that the printed ones are the same, and that they
+  change nothing else in the files. test/check_hints.py does 32 sheets, or more if it's given a number.
+- That a hint fits beside its diagram and overlaps nothing. test/fit_hints.py measures 40 sheets in
+  Chromium, with the fonts that are installed, and is skipped if there's no Chromium.
 - That the marks say and draw what a pupil's setting does, and nothing more. test/check_marks.py marks
   every setting of seven sheets, or more if it's given a number, and solves them from the sheets'
   pictures. It checks the printed lines, each card's words, wires, arrows, ranking and rings, and
