@@ -35,7 +35,8 @@ three paths, for you to read out:
       3. Hint: close 3 of the 5 switches, including S1.
 
 A hint says how many switches the key closes, and names the lowest-numbered of them. If there's only
-one, it isn't named, since that would be the whole answer.
+one, it isn't named, since that would be the whole answer. The sheet doesn't say that it's the
+lowest, and it's best not to tell pupils: "2 of the 3, including S2" could then only be S2 and S3.
 
 Nothing else in the files changes, so a class can have both kinds of sheet and be marked together.
 Nor do their names, so save the two kinds in different folders if they share a number.
