@@ -82,39 +82,52 @@ nothing is marked or saved, and the exit code is 2. It's also 2 for a file with 
 
 ## What's proved
 These are about the circuit as the program holds it, with ideal wires and equal resistances. The
-proofs stop before anything is drawn or written out, and don't show that a run finishes.
+proofs don't show that a run finishes. Reading the answers, and all that's drawn, worded or printed,
+is only tested.
+
+Puzzles:
 - Exactly one setting lights the requested bulbs and no others, where a bulb is dark only when its
   current is exactly zero. That setting doesn't short the generator (src/puzzle.stet).
-- The settings that are tried are every way to set the switches, once each (src/settings.stet).
-- Ohm's and Kirchhoff's laws leave no choice about a bulb's current, so any correct working reaches
-  the same answer. Nor do they about a wire's or a closed switch's, unless it's on a ring or the
-  generator is shorted. No bulb glows in a short circuit (src/physics.stet).
-- The program finds just the wires and closed switches that are on a ring (src/rings.stet).
-- Every goal on a sheet has one of these two ideas, and every sheet has both (src/maker.stet and
+- Every way to set the switches is tried, once (src/settings.stet).
+- Every goal has at least two glowing bulbs and a dark one, and its answer is neither all open nor
+  all closed.
+- Every goal has a bypassed bulb or a shared path, and every sheet has both (src/maker.stet and
   src/ideas.stet). That a pupil has to notice them to solve it is a judgment, and isn't proved.
-  - A bypassed bulb is dark because wires carry the current past it, and not because it's cut off
-    or balanced. It would glow if one closed switch were opened.
+  - The bypassed bulb is dark because wires carry the current past it. It would glow if one closed
+    switch were opened.
   - A shared path is a glowing bulb whose current is the sum of two or more others that it meets at
     a fork. They would go dark if it were unscrewed.
-- Every goal has at least two glowing bulbs and a dark one, and its answer is neither the first
-  setting (all open) nor the last (all closed).
-- The program finds the right reason for each dark bulb, in any setting that isn't a short: cut off,
-  bypassed or balanced.
-- Reducing a current to a fraction, or squaring it, gives its exact size. Bulbs are ranked by the
-  power that they take, with equal ones sharing a rank.
-- Of a circuit's goals that the search finds suitable, it chooses one for which it counts the most
-  brightnesses. The counting, and that it overlooks no suitable goal, are only tested.
-- Every sheet that's saved is made from a number that `--seed` can hold (src/main.stet).
+- Of the suitable goals that are found for a circuit, the chosen one has the highest count of
+  different brightnesses. Finding the goals and counting their brightnesses are only tested.
+- Every saved sheet has a number that `--seed` can hold (src/main.stet).
+
+Currents:
+- Ohm's and Kirchhoff's laws allow just one current for each bulb, so any correct working reaches the
+  same answer. The same goes for each wire and closed switch, unless the generator is shorted or it's
+  on a ring, which is a loop of only wires and closed switches (src/physics.stet).
+- No bulb glows in a short circuit.
+- The program finds exactly the wires and closed switches that are on a ring (src/rings.stet).
+- The fractions for currents and brightness are exact. Bulbs are ranked by the power that they take,
+  and equal ones share a rank.
+- A dark bulb's reason follows from the wiring, in any setting that isn't a short (src/ideas.stet).
+  It's cut off if no loop through the generator passes through it. Otherwise it's bypassed if wires
+  and closed switches join its two ends, or those of a group of bulbs that it's in, and balanced if
+  they don't. It isn't proved that those wires carry any current. In a few wrong answers they carry
+  none, and a balanced bulb is called bypassed (REVIEWS.md).
+
+Hints (src/hint.stet):
 - A hint's two numbers are true of the key's setting. It names a switch exactly when the key closes
-  more than one, and that's the lowest. Some other setting always does as the hint says too
-  (src/hint.stet). Its words, and putting them on the sheet and printing them, are only tested.
-- An answer is marked right exactly when it's the key's setting, which is exactly when it lights just
-  the goal's bulbs, and the score counts those. Any other is not tried if it has no switch, a short
-  circuit if it's one, and else lists every bulb that misses its goal, in order, with what it truly
-  does. The extra is right exactly when it names all the brightest bulbs and no others
-  (src/marking.stet). Reading the answers and wording the verdicts are only tested.
-- Marks are saved only if the file of answers was accepted, and printed only once they're saved.
-  Which files are accepted is only tested.
+  more than one, and that switch is the lowest that the key closes.
+- At least one other setting fits the hint too, though it may be a short.
+
+Marks (src/marking.stet):
+- An answer is marked right exactly when it's the key's setting, and the score counts those answers.
+- Any other answer is not tried if it has no switch, and a short circuit if it shorts the generator.
+  Otherwise its mark lists just the bulbs that miss the goal, in order, each as glowing or with its
+  reason for being dark. The class's totals are only tested.
+- The extra is right exactly when it names all the brightest bulbs and no others.
+- Marks are saved only if the file of answers was accepted, and printed only once they're saved
+  (src/main.stet).
 
 ## What's checked on every call
 The program stops if one of these checks fails, and the proofs rely on them.
