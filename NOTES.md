@@ -1,9 +1,7 @@
 # Notes
 
 ## Open questions
-- What should a hint say when the key closes just one switch, as in about one puzzle in eight? "Close 1
-  of the 3 switches, including S1" is the whole answer, which rule 7 hides. So here that hint names no
-  switch: "Hint: close 1 of the 3 switches."
+None.
 
 ## Rules that must always hold
 1. Exactly one switch setting lights the requested bulbs and no others.
