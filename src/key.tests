@@ -1,3 +1,4 @@
+import ./maker { make_exercises }
 import ./puzzle { Survey }
 import ./samples { both_ideas, bulb, circuit_of, wire }
 
@@ -34,4 +35,11 @@ test "the key says how to read its arrows, numbers, ranks and reasons" {
       "balanced if it bridges two paths",
     )
   )
+}
+
+test "bulbs on a loop that misses the generator are cut off, and the key says why" {
+  // In the second puzzle, C, D and F make a complete loop.
+  drawn = key("hard-701844", make_exercises(:hard, 701844)[1..2])
+  expect drawn.count(">cut off<") == 3
+  expect drawn.contains("no complete loop passes through both the bulb and the generator")
 }

@@ -71,3 +71,10 @@ test "a ring is explained just when it's drawn" {
 
   expect 0 < ring_count < 6
 }
+
+test "a bulb on a loop that misses the generator is cut off, and the page says why" {
+  // A, S1, B and C make a complete loop.
+  page = marks(read_class("Ann,easy-5,S1,,"))
+  expect page.contains("wrong: A cut off")
+  expect page.contains("no complete loop passes through both the bulb and the generator")
+}
