@@ -10,7 +10,7 @@ None.
 4. Every goal depends on noticing a bypassed bulb or a shared path.
 5. The diagram shows the very circuit that was solved, and its wires never cross without joining.
 6. The key is right: its arrows follow the current, it ranks the bulbs by brightness, with ties, and
-   what its notes say is true of the diagram.
+   what its notes say is true of the diagram. So is what it, or a pupil's page, says that its words mean.
 7. The sheet says that wires are ideal and bulbs are equal fixed resistances, and hides the answer.
 8. Every sheet number keeps its puzzles.
 9. An answer is marked right exactly when it's the key's, and all that's said or drawn of a pupil's
@@ -32,8 +32,9 @@ None.
   never make a ring, since the laws wouldn't say which of them carry the current.
 - Of a circuit's suitable goals, one with the most different brightnesses is chosen.
 - A sheet's three circuits differ, but two sheets may share one, most often at the easy level.
-- A dark bulb is called cut off, bypassed or balanced. In a key, a balanced one is rare, and only in
-  hard puzzles.
+- A dark bulb is called cut off, bypassed or balanced, and the key and the pupils' pages explain those
+  in the same words. In a key, a balanced one is rare, and only in hard puzzles.
+- A bulb is cut off if no complete loop passes through both it and the generator.
 - Tied bulbs share a rank, and the next rank skips: 1, 2, 2, 4. Dark bulbs come last, with no rank.
 - `--seed` is from 0 to 9223372036854775807. A run whose `--sheets` would count past that is refused.
 - The folder is made if it's missing, and files of the same name are replaced. A run stops at the first

@@ -6,9 +6,16 @@ import ./puzzle { Puzzle }
 import ./solver
 
 pub table Darkness | words: Str {
-  cut_off          | "cut off"   // No loop through the generator passes through it.
-  bypassed         | "bypassed"  // It's on such a loop, but conductors carry the current past it.
-  balanced         | "balanced"  // It bridges two paths, at points that have the same voltage.
+  cut_off          | "cut off"
+  bypassed         | "bypassed"
+  balanced         | "balanced"
+}
+
+// How the key and the pupils' pages go on from "A dark bulb is cut off", and so on.
+pub table meaning(darkness: Darkness) -> Str {
+  :cut_off  => "if no complete loop passes through both the bulb and the generator."
+  :bypassed => "if wires carry the current past it."
+  :balanced => "if it bridges two paths, at points that have exactly the same voltage."
 }
 
 // Parts to follow, one after another.

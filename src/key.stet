@@ -1,6 +1,6 @@
 // The teacher's page, with each answer, its currents, the bulbs by brightness and what to notice.
 import markup
-import ./ideas { Bypass, SharedPath }
+import ./ideas { Bypass, Darkness, SharedPath, meaning }
 import ./labels { bulb_label, switch_label }
 import ./maker { Exercise }
 import ./page { note_width, page }
@@ -9,17 +9,22 @@ import ./puzzle { Puzzle }
 import ./ranking { ranking_table, row_height }
 import ./svg { Spot }
 
-const legend: [Str; 6] = [
+const how_to_read: List<Text> = [
   "Each diagram shows the only setting that meets its goal. Wires are ideal, and bulbs are equal fixed resistances.",
   "• Thick orange wires carry current, which follows the arrows from + to −. Thin gray wires carry none.",
   "• Currents are exact. One bulb alone on the generator would have a current of 1 and a brightness of 1.",
   "• Brightness is the power that a bulb takes, which is its current squared. Equally bright bulbs share a rank.",
-  "• A dark bulb is cut off if no complete loop passes through it, and bypassed if wires carry the current past it.",
-  "• It is balanced if it bridges two paths, at points that have exactly the same voltage.",
 ]
 
+// How many characters of small text fit across the box of notes.
+const legend_width = 130
+
 pub fn key(name: Str, exercises: [Exercise]) -> Text {
-  page("Which Bulbs Will Glow? Key", name, legend, exercises, :solved, panel)
+  reasons = Darkness.all.flat_map(reason => {
+    wrap("• A dark bulb is {reason.words} {meaning(reason)}".words().list(), legend_width)
+  })
+
+  page("Which Bulbs Will Glow? Key", name, how_to_read + reasons, exercises, :solved, panel)
 }
 
 fn panel(exercise: Exercise, start: Spot) -> List<Html> {

@@ -30,7 +30,7 @@ test "the key says how to read its arrows, numbers, ranks and reasons" {
       "would have a current of 1 and a brightness of 1",
       "which is its current squared",
       "Equally bright bulbs share a rank",
-      "cut off if no complete loop passes through it",
+      "cut off if no complete loop passes through both the bulb and the generator",
       "bypassed if wires carry the current past it",
       "balanced if it bridges two paths",
     )

@@ -3,6 +3,7 @@ import markup
 import ./answers { Attempt, Pupil }
 import ./circuit { Setting }
 import ./diagram { View }
+import ./ideas { Darkness, meaning }
 import ./labels { bulb_label }
 import ./page { card, card_height, inner_width, note_width }
 import ./prose { in_words, wrap }
@@ -15,14 +16,14 @@ import ./svg { Spot }
 const style: Html = embed "marks_style.html"
 
 fn legend() -> Html {
+  reasons: List<Html> =
+    Darkness.all.map(reason => "<p>• A dark bulb is <b>{reason.words}</b> {meaning(reason)}</p>\n")
   """
     <div class='legend'>
     <p>Wires are ideal, and bulbs are equal fixed resistances. An answer is <b>right</b>, and scores a point, if just the goal's bulbs glow.
     Its <b>extra</b> is right if it names exactly the bulbs of rank 1. With no switch ticked, a puzzle is <b>not tried</b>.</p>
     <p>• A <b>wrong</b> answer lists the bulbs that miss the goal. A bulb <b>glows</b> if it has any current at all.</p>
-    <p>• A dark bulb is <b>cut off</b> if no complete loop passes through it, and <b>bypassed</b> if wires carry the current past it.
-    It is <b>balanced</b> if it bridges two paths, at points that have exactly the same voltage.</p>
-    <p>• A <b>short circuit</b> joins the generator's + to its − through only wires and closed switches.</p>
+    {reasons}<p>• A <b>short circuit</b> joins the generator's + to its − through only wires and closed switches.</p>
     <p>• Thick orange wires carry current, which follows the arrows from + to −. Thin gray wires carry none.</p>
     <p>• One bulb alone on the generator would have a current of 1. Brightness is current squared, and equal bulbs share a rank.</p>
     </div>

@@ -15,7 +15,8 @@ pub const panel_width = 262
 // How many characters of small text fit across the panel.
 pub const note_width = 46
 
-// `notes` has up to six lines. `panel` fills in a card's panel, given the start of its heading.
+// `notes` has up to eight lines, and is in small text if it has over six. `panel` fills in a card's
+// panel, given the start of its heading.
 pub fn page(
   title: Str,
   name: Str,
@@ -33,8 +34,9 @@ pub fn page(
     svg.box("rules", Spot { x: margin, y: 102 }, inner_width, 124, rounding: 8),
   ]
   if has_name_line { shapes.push(name_line(Spot { x: margin, y: 93 })) }
+  (class, first_y, step) = if notes.size <= 6 { ("note", 124, 18) } else { ("note small", 119, 14) }
   for at, note in notes {
-    shapes.push(svg.text("note", Spot { x: margin + 14, y: 124 + 18 * at }, note))
+    shapes.push(svg.text(class, Spot { x: margin + 14, y: first_y + step * at }, note))
   }
 
   for at, exercise in exercises {

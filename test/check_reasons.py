@@ -17,36 +17,28 @@ sys.dont_write_bytecode = True
 from solve_pictures import find, loops, read_diagram, texts
 
 
-def is_on_a_loop(parts, closed, bulb):
-    others = {name: pair for name, pair in parts.items() if name not in ("G", bulb)}
-    return bool(loops(others | {"G": parts[bulb]}, closed)) or not is_cut_off(parts, closed, bulb)
-
-
 def is_cut_off(parts, closed, bulb):
     return not any(bulb in loop for loop in loops(parts, closed))
 
 
 # What a pupil would take the words to mean. If you reword a legend, write what the new words say.
 READINGS = {
-    "cut off": {
-        "cut off if no complete loop passes through it": lambda *bulb: not is_on_a_loop(*bulb),
-        "cut off if no complete loop passes through both the bulb and the generator.": is_cut_off,
-    },
+    "cut off": ("if no complete loop passes through both the bulb and the generator.", is_cut_off),
 }
 
 
 def check_page(name, page, legend):
     legend = " ".join(legend.split())
-    said = {reason: words for reason in READINGS for words in READINGS[reason] if words in legend}
-    assert said.keys() == READINGS.keys(), f"nothing checks these words: {legend}"
+    for reason, (words, _) in READINGS.items():
+        assert f"• A dark bulb is {reason} {words} •" in legend + " •", f"nothing checks these words: {legend}"
     for card in find(page, "puzzle"):
         dark = [(bulb, given) for rank, bulb, _, given in map(texts, find(card, "place")) if rank == "dark"]
         if not dark:
             continue
         parts, closed = read_diagram(card)
-        for (bulb, given), (reason, words) in itertools.product(dark, said.items()):
-            is_met = READINGS[reason][words](parts, closed, bulb)
-            assert is_met == (given == reason), (name, texts(card)[0], sorted(closed), bulb, given, words)
+        for (bulb, given), (reason, (_, reading)) in itertools.product(dark, READINGS.items()):
+            is_met = reading(parts, closed, bulb)
+            assert is_met == (given == reason), (name, texts(card)[0], sorted(closed), bulb, given, reason)
             seen.add(given)
 
 
