@@ -78,3 +78,12 @@ test "a bulb on a loop that misses the generator is cut off, and the page says w
   expect page.contains("wrong: A cut off")
   expect page.contains("no complete loop passes through both the bulb and the generator")
 }
+
+test "a bulb across gray wires is bypassed, and the page promises no current there" {
+  // In both, a closed switch that carries nothing joins C's ends.
+  page = marks(read_class(each("Ann,mixed-3434,,,S2 S3 S5", "Ben,hard-7,,S1 S2 S4 S5,")))
+  expect page.contains("wrong: C bypassed")
+  expect not page.contains("carry the current past")
+  expect page.contains("wires and closed switches join its two ends")
+  expect page.contains("<b>balanced</b> only if it is neither cut off nor bypassed")
+}
