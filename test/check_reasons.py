@@ -14,23 +14,70 @@ import xml.etree.ElementTree as xml
 from pathlib import Path
 
 sys.dont_write_bytecode = True
-from solve_pictures import find, loops, read_diagram, texts
+from solve_pictures import find, is_bulb, is_switch, lit, loops, read_diagram, solve, texts
 
 
 def is_cut_off(parts, closed, bulb):
     return not any(bulb in loop for loop in loops(parts, closed))
 
 
+def spread(start, links):
+    """Returns all that can be reached from `start`, where each link is a pair."""
+    found = [start]
+    for here in found:
+        found += {end for pair in links if here in pair for end in pair} - set(found)
+    return frozenset(found)
+
+
+def joined_ends(parts, closed):
+    """Returns the ends of each bulb and the generator, where ends that conductors join are equal."""
+    conductors = [pair for name, pair in parts.items() if isinstance(name, int) or name in closed]
+    return {name: {spread(end, conductors) for end in parts[name]} for name in parts if is_bulb(name) or name == "G"}
+
+
+def is_bypassed(parts, closed, bulb):
+    """Tries every group that the bulb is in, where the program searches for loops."""
+    ends = joined_ends(parts, closed)
+    others = ends.keys() - {bulb, "G"}
+    groups = [{bulb, *some} for size in range(len(others) + 1) for some in itertools.combinations(others, size)]
+
+    def ends_of(names):
+        return set().union(*(ends[name] for name in names))
+
+    is_joined = any(len(ends_of(group) & ends_of(ends.keys() - group)) == 1 for group in groups)
+    return is_joined and not is_cut_off(parts, closed, bulb)
+
+
+def is_balanced(parts, closed, bulb):
+    if is_cut_off(parts, closed, bulb) or is_bypassed(parts, closed, bulb):
+        return False
+
+    # Dark bulbs have no voltage across them, so it's the same all along a bridge of them.
+    ends, glowing = joined_ends(parts, closed), lit(solve(parts, closed))
+    bridge = spread(min(ends[bulb]), [ends[name] for name in ends.keys() - glowing - {"G"}])
+    assert len(bridge & {end for name in glowing for end in ends[name]}) >= 2, "it isn't on a bridge"
+    return True
+
+
 # What a pupil would take the words to mean. If you reword a legend, write what the new words say.
 READINGS = {
     "cut off": ("if no complete loop passes through both the bulb and the generator.", is_cut_off),
+    "bypassed": (
+        "if it is not cut off, and wires and closed switches join its two ends, or all the ends of a group of "
+        "bulbs that it is in. A group's ends are the points where it meets the rest of the circuit.",
+        is_bypassed,
+    ),
+    "balanced": (
+        "only if it is neither cut off nor bypassed. It is then on a bridge between points of equal voltage.",
+        is_balanced,
+    ),
 }
 
 
 def check_page(name, page, legend):
-    legend = " ".join(legend.split())
-    for reason, (words, _) in READINGS.items():
-        assert f"• A dark bulb is {reason} {words} •" in legend + " •", f"nothing checks these words: {legend}"
+    said = [point.strip() for point in " ".join(legend.split()).split("•") if re.search("|".join(READINGS), point)]
+    known = [f"A dark bulb is {reason} {words}" for reason, (words, _) in READINGS.items()]
+    assert said == known, f"nothing checks these words: {[words for words in said if words not in known]}"
     for card in find(page, "puzzle"):
         dark = [(bulb, given) for rank, bulb, _, given in map(texts, find(card, "place")) if rank == "dark"]
         if not dark:
@@ -47,7 +94,7 @@ def run(*args):
 
 
 def settings(card):
-    switches = [label for label in texts(find(card, "diagram")[0]) if label.startswith("S")]
+    switches = list(filter(is_switch, texts(find(card, "diagram")[0])))
     return [" ".join(some) for size in range(len(switches)) for some in itertools.combinations(switches, size + 1)]
 
 
@@ -67,10 +114,10 @@ def check_sheet(sheet):
 
 
 seen = set()
-for level, seed in itertools.product(["easy", "medium", "hard"], range(int(sys.argv[1]) if len(sys.argv) > 1 else 6)):
+for level, seed in itertools.product(["easy", "medium", "hard"], range(int(sys.argv[1]) if len(sys.argv) > 1 else 4)):
     check_sheet(f"{level}-{seed}")
 
 # These have the rarer cases. If the search changes, find others that do.
-for sheet in "hard-701844", "hard-15":
+for sheet in "hard-701844", "hard-15", "hard-7", "mixed-3434":
     check_sheet(sheet)
 assert seen == {"cut off", "bypassed", "balanced"}

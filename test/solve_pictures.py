@@ -295,6 +295,7 @@ def mark_notes(card, parts, answer, currents):
             assert any(bulb in loop for loop in loops(parts, answer)), note
             assert currents[bulb] == 0 and why_dark(parts, answer, bulb) == "bypassed", note
             assert switch in answer and bulb in lit(solve(parts, answer - {switch})), note
+            assert currents[switch] != 0, "no current skips the bulb"
         elif found := re.fullmatch(sharing, note):
             trunk, total, branches = found[1], found[2], re.findall("[A-F]", found[3])
             shares = [abs(currents[bulb]) for bulb in branches]
