@@ -34,7 +34,9 @@ None.
 - A sheet's three circuits differ, but two sheets may share one, most often at the easy level.
 - A dark bulb is called cut off, bypassed or balanced, and the key and the pupils' pages explain those
   in the same words. In a key, a balanced one is rare, and only in hard puzzles.
-- A bulb is cut off if no complete loop passes through both it and the generator.
+- A bulb is cut off if no complete loop passes through both it and the generator. Otherwise it's bypassed
+  if wires and closed switches join its two ends, or all the ends of a group of bulbs that it's in, even
+  if they carry no current. It's balanced only if it's neither.
 - Tied bulbs share a rank, and the next rank skips: 1, 2, 2, 4. Dark bulbs come last, with no rank.
 - `--seed` is from 0 to 9223372036854775807. A run whose `--sheets` would count past that is refused.
 - The folder is made if it's missing, and files of the same name are replaced. A run stops at the first

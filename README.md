@@ -110,10 +110,9 @@ Currents:
 - The fractions for currents and brightness are exact. Bulbs are ranked by the power that they take,
   and equal ones share a rank.
 - A dark bulb's reason follows from the wiring, in any setting that isn't a short (src/ideas.stet).
-  It's cut off if no loop through the generator passes through it. Otherwise it's bypassed if wires
-  and closed switches join its two ends, or those of a group of bulbs that it's in, and balanced if
-  they don't. It isn't proved that those wires carry any current. In a few wrong answers they carry
-  none, and a balanced bulb is called bypassed (REVIEWS.md).
+  It's cut off if no loop passes through both it and the generator. Otherwise it's bypassed if it has
+  no such loop once the points that wires and closed switches join count as one, and else balanced.
+  That the pages' simpler words for bypassed mean the same is only tested.
 
 Hints (src/hint.stet):
 - A hint's two numbers are true of the key's setting. It names a switch exactly when the key closes
@@ -154,6 +153,11 @@ The program stops if one of these checks fails, and the proofs rely on them.
   every setting of seven sheets, or more if it's given a number, and solves them from the sheets'
   pictures. It checks the printed lines, each card's words, wires, arrows, ranking and rings, and
   that a short's marked path is one path from + to −.
+- That what the key and the pupils' pages say of cut off, bypassed and balanced is true of their
+  diagrams. test/check_reasons.py applies those words to every dark bulb in every setting of 16
+  sheets, or more if it's given a number.
+- That a sheet and a key each print on one A4 page, and that their notes fit their box.
+  test/print_keys.py does that in Chromium, and is skipped if there's no Chromium.
 - That each pupil prints on one A4 page, that names of sixty characters fit, and that no text in a
   card's panel overlaps. test/print_marks.py does that in Chromium, with the fonts that are
   installed, and is skipped if there's no Chromium.

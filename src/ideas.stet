@@ -14,8 +14,8 @@ pub table Darkness | words: Str {
 // How the key and the pupils' pages go on from "A dark bulb is cut off", and so on.
 pub table meaning(darkness: Darkness) -> Str {
   :cut_off  => "if no complete loop passes through both the bulb and the generator."
-  :bypassed => "if wires carry the current past it."
-  :balanced => "if it bridges two paths, at points that have exactly the same voltage."
+  :bypassed => "if it is not cut off, and wires and closed switches join its two ends, or all the ends of a group of bulbs that it is in. A group's ends are the points where it meets the rest of the circuit."
+  :balanced => "only if it is neither cut off nor bypassed. It is then on a bridge between points of equal voltage."
 }
 
 // Parts to follow, one after another.

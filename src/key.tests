@@ -31,8 +31,8 @@ test "the key says how to read its arrows, numbers, ranks and reasons" {
       "which is its current squared",
       "Equally bright bulbs share a rank",
       "cut off if no complete loop passes through both the bulb and the generator",
-      "bypassed if wires carry the current past it",
-      "balanced if it bridges two paths",
+      "bypassed if it is not cut off, and wires and closed switches join its two ends",
+      "balanced only if it is neither cut off nor bypassed",
     )
   )
 }
