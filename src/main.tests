@@ -347,6 +347,26 @@ test "--mark with --hints is refused by that name, whatever else is given" with 
   })
 }
 
+test "an option that's given twice is refused by name, even with the same value" with scenarios {
+  with_tool(() => {
+    write_file("7a.csv", "Ann,mixed-7,S1,,\n")
+    write_file("7b.csv", "Ben,mixed-7,S2,,\n")
+    (name, options) = each(
+      ("--mark", "--mark 7a.csv --mark 7b.csv"),
+      ("--mark", "--mark 7a.csv --mark 7a.csv"),
+      ("--seed", "--seed 1 --seed 2"),
+      ("--seed", "--seed=1 --seed 1"),
+      ("--level", "--level easy --seed 5 --level easy"),
+      ("--sheets", "--sheets 1 --sheets=1"),
+      ("--hints", "--hints --hints"),
+    )
+    result = run_command("out {options}")
+    expect result.exit_code == 2 and result.stdout == ""
+    expect result.stderr.contains("{name} was given twice")
+    expect not scenarios.main_host().edit_disk(disk => disk.is_folder("out"))
+  })
+}
+
 test "answers that can't be read exit with 1" with scenarios {
   with_tool(() => {
     write_file("latin.csv", concat(["Zo", [u8(0xeb)], ",mixed-7,,,\n"]))
