@@ -39,6 +39,7 @@ None.
   if they carry no current. It's balanced only if it's neither.
 - Tied bulbs share a rank, and the next rank skips: 1, 2, 2, 4. Dark bulbs come last, with no rank.
 - `--seed` is from 0 to 9223372036854775807. A run whose `--sheets` would count past that is refused.
+- `--hints` given twice is the same as once.
 - The folder is made if it's missing, and files of the same name are replaced. A run stops at the first
   file that it can't save, and keeps those that it has saved.
 - A run also stops, with 141, if its output is a pipe that closes, as with `| head`. If it can't print

@@ -18,7 +18,9 @@ The first run saves three files in tmp/class, and prints their names:
 `--level` is `easy` (4 bulbs and 3 switches), `medium` (5 and 4), `hard` (6 and 5), or by default
 `mixed`, which has one of each. `--seed` is the sheet's number, and is random if it's left out. The
 same level and number always give the same sheet. `--sheets` makes that many, numbered upward from
-the seed. The exit code is 2 for a wrong command line, and 1 if a file can't be saved.
+the seed. The exit code is 2 for a wrong command line, and 1 if a file can't be saved. Giving
+`--level`, `--seed`, `--sheets` or `--mark` twice is wrong, even with the same value. The error names
+the option, and nothing is saved.
 
 Every goal depends on a bypassed bulb or a shared path, and every sheet has both. Only the answer is
 sure to be safe: **a wrong setting may short the generator**, so look at the table of currents

@@ -103,6 +103,6 @@ fn problems(refusal: Refusal) -> List<Text> {
 }
 
 fn main() -> u8 {
-  options = cli.read<Options>("bulbs") catch e { return cli.report(e) }
+  options = cli.read<Options>("bulbs", reject_repeats: true) catch e { return cli.report(e) }
   run(options) catch e { io.report(1, "bulbs: {e}") }
 }

@@ -358,12 +358,17 @@ test "an option that's given twice is refused by name, even with the same value"
       ("--seed", "--seed=1 --seed 1"),
       ("--level", "--level easy --seed 5 --level easy"),
       ("--sheets", "--sheets 1 --sheets=1"),
-      ("--hints", "--hints --hints"),
     )
     result = run_command("out {options}")
     expect result.exit_code == 2 and result.stdout == ""
     expect result.stderr.contains("{name} was given twice")
     expect not scenarios.main_host().edit_disk(disk => disk.is_folder("out"))
+  })
+}
+
+test "--hints given twice is the same as once" with scenarios {
+  with_tool(() => {
+    expect run_command("out --seed 7 --hints --hints") == run_command("out --seed 7 --hints")
   })
 }
 
