@@ -19,6 +19,8 @@ None.
     own setting does.
 11. Every hint is true of the key's setting, and the printed one is the sheet's.
 12. `--hints` changes only a sheet's lines of story, so a class with both kinds is marked together.
+13. A sheet, a key and each pupil's marks print on one A4 page, with no text clipped or overlapping,
+    apart from a name that would fill over half the page. That includes up to two accents on a letter.
 
 ## Other rules
 - A shared path is a glowing bulb that carries all the current of two or more other branches of

@@ -77,6 +77,9 @@ its goal, its verdict and its diagram with the pupil's own setting, drawn and ra
 So a pupil who was wrong can try again. A short has one path marked in red, and no ranking. A ring
 of wires and closed switches is dashed in blue, with no arrows. An untried diagram is the sheet's.
 
+A name of sixty characters fits, and its letters show whole with up to two accents each, above or
+below. A letter with more than two may be clipped, or touch another line of the name.
+
 A row is bad if it has the wrong number of cells, a broken quote, no name, a sheet that can't be
 made, or a word that isn't one of that puzzle's switches or bulbs. Each is reported with its line,
 nothing is marked or saved, and the exit code is 2. It's also 2 for a file with no pupils, and for
@@ -163,6 +166,9 @@ The program stops if one of these checks fails, and the proofs rely on them.
 - That each pupil prints on one A4 page, that names of sixty characters fit, and that no text in a
   card's panel overlaps. test/print_marks.py does that in Chromium, with the fonts that are
   installed, and is skipped if there's no Chromium.
+- That letters with up to two accents show whole on every line of a name. test/fit_names.py measures
+  Latin, Greek and Cyrillic ones in Chromium, with the fonts that are installed, and is skipped if
+  there's no Chromium.
 - Reading a file of answers, and reporting its bad rows.
 - The command line, the exit codes, and that a level and a number always give the same sheet.
   test/run.sh has a checksum of 600 sheets' tables of currents.

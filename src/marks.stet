@@ -51,7 +51,8 @@ pub fn marks(pupils: [Pupil]) -> Text {
   whole.into_text()
 }
 
-// The browser wraps a long name, and shrinks the cards to keep them on the page.
+// The browser wraps a long name, and shrinks the cards to keep them on the page. The style gives
+// the name tall lines and padded sides, since accents reach outside a letter's box.
 fn pupil_page(pupil: Pupil) -> Html {
   var name = List<Html>(), cards = List<Html>()
   for line in pupil.name.lines() { name.push("<span>{line}</span>\n") }

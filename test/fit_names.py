@@ -70,6 +70,6 @@ room, needed = json.loads(unquote(measured))
 cramped = {side: (room[side], round(needed[side], 1)) for side in room if not 0 < needed[side] <= room[side]}
 assert not cramped, f"the room that there is, and the room that's needed: {cramped}"
 
-# The page looks the same if nothing is allowed to clip it.
+# The page looks the same if nothing is allowed to clip the name.
 page = marks("Ẩn NGUYỄN Ổ Ể Ậ")
-assert picture(page) == picture(page, "<style>section, section * { overflow: visible !important }</style>"), "it's clipped"
+assert picture(page) == picture(page, "<style>section, h1, h1 * { overflow: visible !important }</style>"), "it's clipped"
