@@ -87,3 +87,18 @@ test "a bulb across gray wires is bypassed, and the page promises no current the
   expect page.contains("wires and closed switches join its two ends")
   expect page.contains("<b>balanced</b> only if it is neither cut off nor bypassed")
 }
+
+test "a ring that no current crosses is gray, and nothing is said of it" {
+  (row, number) = each(
+    ("Ann,mixed-54,,,S3 S4 S5", 3),   // Nothing flows anywhere.
+    ("Ben,medium-0,,S2 S3 S4,", 2),   // Bulbs glow elsewhere.
+    ("Cy,hard-80,,S2 S3 S4 S5,", 2),  // The current only touches one corner.
+  )
+  drawn = card_of(row, number)
+  expect not drawn.contains("'wire ring'") and not panel_words(drawn).contains("ring")
+}
+
+test "a ring that current crosses is dashed, and explained" {
+  drawn = card_of("Dee,easy-37,S1 S2,,", 1)
+  expect drawn.contains("'wire ring'") and panel_words(drawn).ends_with(ring_note)
+}
