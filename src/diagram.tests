@@ -1,7 +1,7 @@
 import ./circuit { Part }
 import ./maker { make_exercises }
 import ./puzzle { Puzzle }
-import ./samples { AnyPart, any_circuit, circuit_of, wire }
+import ./samples { AnyPart, Node, any_circuit, circuit_of, wire }
 import ./solver { solve }
 
 const origin = Spot { x: 0, y: 0 }
@@ -53,6 +53,58 @@ test "a ring has no current of its own, unless it's a short, which takes one way
   expect looks(circuit, 0) == [:current(1), :current(1), :current(0), :current(1), :current(0)]
   expect looks(circuit, 1) == [:current(1), :ring, :ring, :current(1), :current(0)]
   expect looks(circuit, 3) == [:short, :short, :plain, :plain, :short]
+}
+
+// Returns the rings that the wires make, found slowly. Each has a bit for each of its wires.
+fn rings_of(wires: [Part]) -> List<Int> {
+  var loops = List<Int>(), rings = List<Int>()
+  for chosen in 1..(1 << wires.size) {
+    // A loop has no loose end, and no smaller loop in it.
+    var loose_ends = 0
+    for at, part in wires {
+      if has_bit(chosen, at) { loose_ends ^= (1 << part.from) ^ (1 << part.to) }
+    }
+
+    if loose_ends != 0 or loops.any(other => (other & chosen) == other) { continue }
+    loops.push(chosen)
+    var ring = chosen
+    for other in rings {
+      if (other & chosen) != 0 { ring |= other }
+    }
+
+    rings = rings.filter(other => (other & chosen) == 0) + [ring]
+  }
+
+  rings
+}
+
+fn has_bit(bits: Int, at: Size) -> Bool { ((bits >> at) & 1) == 1 }
+
+test "any ring is dashed if current enters it at one point and leaves at another, and else gray" (
+  links: [(Node, Node); 8],
+  bulbs: [(Node, Node); 3],
+) {
+  // Only bulbs touch the terminals, so there's never a short.
+  wires = links.map(((from, to)) => wire(from + 2, to + 2))
+  feeds = [samples.bulb(plus, 2), samples.bulb(3, minus)]
+  circuit = circuit_of(wires + feeds + bulbs.map(((from, to)) => samples.bulb(from, to + 2)))
+  currents = solve(circuit, 0).currents
+  var expected = currents.map(amount => Look.current(amount))
+  for ring in rings_of(wires) {
+    var entering = List.filled(circuit.node_count, 0)
+    for at, part in wires {
+      if not has_bit(ring, at) { continue }
+      entering[part.from] += currents[at]
+      entering[part.to] -= currents[at]
+    }
+
+    look: Look = if entering.any(amount => amount != 0) { :ring } else { :current(0) }
+    for at in 0..wires.size {
+      if has_bit(ring, at) { expected[at] = look }
+    }
+  }
+
+  expect looks(circuit, 0) == expected
 }
 
 test "a ring and a short have their own classes, and no arrows" {

@@ -4,6 +4,7 @@
 The circuits and goals are read from the sheets' pictures, and solved as in solve_pictures.py. Give a
 number to try more sheets of each level.
 """
+import collections
 import csv
 import itertools
 import os
@@ -59,13 +60,25 @@ def verdict(parts, goal, closed, named):
     )
 
 
-def ring_parts(parts, closed):
-    """Returns each conductor whose ends the others join, where the program compares islands."""
+def rings(parts, closed):
+    """Returns the loops of conductors, with those that share a part made into one ring."""
     conductors = {name: pair for name, pair in parts.items() if isinstance(name, int) or name in closed}
-    return {
-        name for name, pair in conductors.items()
-        if loops({"G": pair} | {other: conductors[other] for other in conductors if other != name}, closed)
-    }
+    found = []
+    for name, pair in conductors.items():
+        others = {other: conductors[other] for other in conductors if other != name}
+        ring = set().union(*(loop | {name} for loop in loops({"G": pair} | others, closed)))
+        if ring:
+            found = [one for one in found if not one & ring] + [ring.union(*(one for one in found if one & ring))]
+    return found
+
+
+def is_crossed(ring, parts, currents):
+    """Whether current enters the ring at some point, and so leaves it at another."""
+    entering = collections.Counter()
+    for name in ring:
+        entering[parts[name][0]] += currents[name]
+        entering[parts[name][1]] -= currents[name]
+    return any(entering.values())
 
 
 def check_drawing(card, parts, closed):
@@ -80,18 +93,21 @@ def check_drawing(card, parts, closed):
         seen.add("two shorts" if len(paths) > 1 else "one short")
         return SHORT_NOTE
 
-    ring = ring_parts(parts, closed)
-    assert wires["ring"] == ring - closed and not wires["short"]
-    assert wires["idle"] == {at for at in parts if isinstance(at, int) and at not in ring and currents[at] == 0}
+    dashed = set()
+    for ring in rings(parts, closed):
+        if is_crossed(ring, parts, currents):
+            dashed |= ring
+        seen.add("live ring" if ring <= dashed else "idle ring")
+    assert wires["ring"] == dashed - closed, f"the wrong wires are dashed for {sorted(closed)}"
+    assert wires["idle"] == {at for at in parts if isinstance(at, int) and at not in dashed and currents[at] == 0}
+    assert not wires["short"]
 
-    # A ring is drawn with no current of its own, so it has no arrows and isn't live.
-    mark_flow(card, parts, currents | dict.fromkeys(ring, 0))
+    # A dashed ring is drawn with no current of its own, so it has no arrows and isn't live.
+    mark_flow(card, parts, currents | dict.fromkeys(dashed, 0))
     mark_ranking(card, parts, closed, currents)
     if not lit(currents):
         seen.add("no current")
-    if ring:
-        seen.add("live ring" if any(currents[name] for name in ring) else "idle ring")
-    return RING_NOTE if ring else ""
+    return RING_NOTE if dashed else ""
 
 
 def check_card(card, printed, closed, named):
