@@ -57,5 +57,7 @@ None.
   would fill more than half the page is cut short there.
 - The marks are printed only once marks.html is saved.
 - A short's path has no arrows, and the other wires are drawn plain, since they may carry current too.
-- Except in a short, every ring is drawn as one, even if no current reaches it.
+- A ring is dashed, and its sentence given, only if current enters it at one point and leaves at another.
+  Rings that share a wire count as one, and those that only share a corner don't. Any other ring is
+  gray, even if current passes several of its corners. A short's diagram marks no rings.
 - A sheet's hints are printed only once its three files are saved.

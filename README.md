@@ -75,7 +75,8 @@ The class's line counts each answer once under each word that it has, apart from
 marks.html stands alone, and prints from a browser with one A4 page for each pupil. Each puzzle has
 its goal, its verdict and its diagram with the pupil's own setting, drawn and ranked as in the key.
 So a pupil who was wrong can try again. A short has one path marked in red, and no ranking. A ring
-of wires and closed switches is dashed in blue, with no arrows. An untried diagram is the sheet's.
+of wires and closed switches is dashed in blue, with no arrows, if current enters it at one point and
+leaves at another. Otherwise it's gray. An untried diagram is the sheet's.
 
 A name of sixty characters fits, and its letters show whole with up to two accents each, above or
 below. A letter with more than two may be clipped, or touch another line of the name.
@@ -169,6 +170,8 @@ The program stops if one of these checks fails, and the proofs rely on them.
 - That letters with up to two accents show whole on every line of a name. test/fit_names.py measures
   Latin, Greek and Cyrillic ones in Chromium, with the fonts that are installed, and is skipped if
   there's no Chromium.
+- That a ring is dashed only if current crosses it. src/diagram.tests also compares that with a slow
+  model, on generated networks.
 - Reading a file of answers, and reporting its bad rows.
 - The command line, the exit codes, and that a level and a number always give the same sheet.
   test/run.sh has a checksum of 600 sheets' tables of currents.

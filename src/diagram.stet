@@ -4,7 +4,7 @@ import ./circuit { Circuit, Setting, is_closed, minus, plus }
 import ./flow { Flow }
 import ./labels { bulb_label, switch_label }
 import ./maker { Exercise }
-import ./rings { is_on_ring }
+import ./rings { is_on_live_ring }
 import ./svg { Spot }
 
 // The distances between the outermost wires. Symbols and labels reach up to 40 pixels further.
@@ -72,7 +72,7 @@ pub fn diagram(exercise: Exercise, view: View, corner: Spot) -> Html {
 type Look =
   | plain         // Nothing is said.
   | current(Int)  // It's this much, which may be none.
-  | ring          // The part is on a ring of conductors, so the laws don't say.
+  | ring          // Current crosses the part's ring of conductors, and the laws don't say how.
   | short         // The part is on the path that's marked for a short circuit.
 
 fn supply_look(flow: Flow) -> Look {
@@ -85,7 +85,7 @@ fn part_look(circuit: Circuit, setting: Setting, flow: Flow, at: Size) -> Look {
     return if flow.carries(at) { :short } else { :plain }
   }
 
-  if is_on_ring(circuit, setting, at) { :ring } else { :current(flow.currents[at]) }
+  if is_on_live_ring(circuit, setting, flow, at) { :ring } else { :current(flow.currents[at]) }
 }
 
 // Where one part is drawn, which is level or upright.

@@ -10,7 +10,7 @@ import ./prose { in_words, wrap }
 import ./puzzle { Puzzle, Survey }
 import ./ranking { ranking_table, row_height }
 import ./report { score, verdict_text }
-import ./rings { is_on_ring }
+import ./rings { is_on_live_ring }
 import ./svg { Spot }
 
 const style: Html = embed "marks_style.html"
@@ -113,7 +113,7 @@ fn outcome(survey: Survey, setting: Setting, start: Spot) -> List<Html> {
   circuit = survey.circuit
   table = ranking_table(survey, setting, start)
   for at in 0..circuit.parts.size {
-    if is_on_ring(circuit, setting, at) {
+    if is_on_live_ring(circuit, setting, survey.flows[setting], at) {
       return table + note(ring_note, start.moved(0, 20 + row_height * circuit.bulbs().size))
     }
   }

@@ -1,5 +1,6 @@
 // Finds rings of wires and closed switches, round which the laws don't say how a current divides.
-import ./circuit { Circuit, Setting }
+import ./circuit { Circuit, Part, Setting }
+import ./flow { Flow }
 import ./solver
 
 // Whether the values differ across part `at`, and across no other wire or closed switch.
@@ -21,7 +22,7 @@ pub spec fn is_ring_part(circuit: Circuit, setting: Setting, at: Size) -> Bool {
     and not any values: List<Int> { splits_at(circuit, setting, at, values) }
 }
 
-pub fn is_on_ring(circuit: Circuit, setting: Setting, at: Size) -> Bool {
+fn is_on_ring(circuit: Circuit, setting: Setting, at: Size) -> Bool {
   require at < circuit.parts.size
   claim result == is_ring_part(circuit, setting, at)
 
@@ -33,4 +34,34 @@ pub fn is_on_ring(circuit: Circuit, setting: Setting, at: Size) -> Bool {
   parts[at].to = part.from
   island = solver.joined_nodes(Circuit { ..circuit, parts }, setting)
   island[part.from] == island[part.to]
+}
+
+// Whether the part is on a ring that current enters at one point and leaves at another. The solver
+// never sends current right round a ring, so that's just when some part of the ring carries any.
+pub fn is_on_live_ring(circuit: Circuit, setting: Setting, flow: Flow, at: Size) -> Bool {
+  require at < circuit.parts.size, flow.currents.size == circuit.parts.size
+
+  is_on_ring(circuit, setting, at)
+    and whole_ring(circuit, setting, at).any(part => flow.carries(part))
+}
+
+// Returns the parts of the ring that part `at` is on. Rings that share a wire count as one, and
+// those that only share a node don't. So these are the conductors that stay joined to `at`,
+// whichever one node is taken away.
+fn whole_ring(circuit: Circuit, setting: Setting, at: Size) -> List<Size> {
+  var ring = List<Size>.filled_by(circuit.parts.size, part => part)
+  ring.retain(part => circuit.parts[part].role(setting) is :conductor)
+  for node in 0..circuit.node_count {
+    parts = circuit.parts.map(part => pulled_off(part, node))
+    island = solver.joined_nodes(Circuit { ..circuit, parts }, setting)
+    ring.retain(part => island[parts[part].from] == island[parts[at].from])
+  }
+
+  ring
+}
+
+// If the part touches the node, this puts both its ends on its other node.
+fn pulled_off(part: Part, node: Size) -> Part {
+  end = part.other_end(node) else return part
+  Part { ..part, from: end, to: end }
 }
