@@ -112,7 +112,9 @@ Currents:
   same answer. The same goes for each wire and closed switch, unless the generator is shorted or it's
   on a ring, which is a loop of only wires and closed switches (src/physics.stet).
 - No bulb glows in a short circuit.
-- The program finds exactly the wires and closed switches that are on a ring (src/rings.stet).
+- The program finds exactly the wires and closed switches that are on a ring (src/rings.stet). It picks
+  no others to dash, and none if nothing flows. The solver's current is zero in any ring that it
+  doesn't pick. That current really crosses the ones that it does pick is only tested.
 - The fractions for currents and brightness are exact. Bulbs are ranked by the power that they take,
   and equal ones share a rank.
 - A dark bulb's reason follows from the wiring, in any setting that isn't a short (src/ideas.stet).

@@ -41,6 +41,14 @@ fn is_on_ring(circuit: Circuit, setting: Setting, at: Size) -> Bool {
 pub fn is_on_live_ring(circuit: Circuit, setting: Setting, flow: Flow, at: Size) -> Bool {
   require at < circuit.parts.size, flow.currents.size == circuit.parts.size
 
+  // Only a ring is dashed, and not if nothing flows. No other ring has an arrow, which would be a
+  // guess.
+  claim if result {
+    is_ring_part(circuit, setting, at) and flow.currents.any(one => one != 0)
+  }
+
+  claim if is_ring_part(circuit, setting, at) and not result { flow.currents[at] == 0 }
+
   is_on_ring(circuit, setting, at)
     and whole_ring(circuit, setting, at).any(part => flow.carries(part))
 }
@@ -49,6 +57,9 @@ pub fn is_on_live_ring(circuit: Circuit, setting: Setting, flow: Flow, at: Size)
 // those that only share a node don't. So these are the conductors that stay joined to `at`,
 // whichever one node is taken away.
 fn whole_ring(circuit: Circuit, setting: Setting, at: Size) -> List<Size> {
+  require at < circuit.parts.size
+  claim if circuit.parts[at].role(setting) is :conductor { result.has(at) }
+
   var ring = List<Size>.filled_by(circuit.parts.size, part => part)
   ring.retain(part => circuit.parts[part].role(setting) is :conductor)
   for node in 0..circuit.node_count {
