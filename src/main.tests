@@ -306,6 +306,123 @@ test "a file is read as a spreadsheet saves it" with scenarios {
   })
 }
 
+// Marks these rows, and returns what's printed.
+fn marks_of(rows: Str) -> Text {
+  write_file("answers.csv", rows)
+  result = run_command("out --mark answers.csv")
+  expect result.exit_code == 0 and result.stderr == ""
+  result.stdout
+}
+
+test "a loop that misses the generator leaves a bulb cut off" with scenarios {
+  with_tool(() => {
+    rows = "Ann,easy-5,S1,,\n"
+    expect marks_of(rows) == """
+      Ann (easy-5): 0/3
+        1. wrong: A cut off
+        2. not tried
+        3. not tried
+      Class: right 0, not tried 2, short circuit 0, glows 0, cut off 1, bypassed 0, balanced 0
+      out/marks.html
+
+      """
+  })
+}
+
+test "a closed switch turns a balanced bulb into a bypassed one" with scenarios {
+  with_tool(() => {
+    rows = """
+      Ann,mixed-3434,,,S2 S3 S5
+      Ann,mixed-3434,,,S2 S5
+      Ben,hard-7,,S1 S2 S4 S5,
+      Ben,hard-7,,S1 S2 S5,
+
+      """
+    expect marks_of(rows) == """
+      Ann (mixed-3434): 0/3
+        1. not tried
+        2. not tried
+        3. wrong: C bypassed, D glows
+      Ann (mixed-3434): 0/3
+        1. not tried
+        2. not tried
+        3. wrong: C balanced, D glows
+      Ben (hard-7): 0/3
+        1. not tried
+        2. wrong: C bypassed, F glows
+        3. not tried
+      Ben (hard-7): 0/3
+        1. not tried
+        2. wrong: C balanced, F glows
+        3. not tried
+      Class: right 0, not tried 8, short circuit 0, glows 4, cut off 0, bypassed 2, balanced 2
+      out/marks.html
+
+      """
+  })
+}
+
+test "names are printed with their accents" with scenarios {
+  with_tool(() => {
+    rows = """
+      Ẩn,mixed-7,S1,,
+      Ấn,mixed-7,S2,,
+      NGUYỄN Ổ Ể Ậ,mixed-7,S1 C D,,
+
+      """
+    expect marks_of(rows) == """
+      Ẩn (mixed-7): 1/3
+        1. right
+        2. not tried
+        3. not tried
+      Ấn (mixed-7): 0/3
+        1. wrong: A glows, C bypassed, D bypassed
+        2. not tried
+        3. not tried
+      NGUYỄN Ổ Ể Ậ (mixed-7): 1/3
+        1. right, extra right
+        2. not tried
+        3. not tried
+      Class: right 2, not tried 6, short circuit 0, glows 1, cut off 0, bypassed 1, balanced 0
+      out/marks.html
+
+      """
+  })
+}
+
+test "a setting with a ring is marked like any other" with scenarios {
+  with_tool(() => {
+    rows = """
+      Ann,mixed-54,,,S3 S4 S5
+      Ben,medium-0,,S2 S3 S4,
+      Cy,hard-80,,S2 S3 S4 S5,
+      Dee,easy-37,S1 S2,,
+
+      """
+    expect marks_of(rows) == """
+      Ann (mixed-54): 0/3
+        1. not tried
+        2. not tried
+        3. wrong: A cut off, C cut off, E cut off, F cut off
+      Ben (medium-0): 0/3
+        1. not tried
+        2. wrong: D bypassed
+        3. not tried
+      Cy (hard-80): 0/3
+        1. not tried
+        2. wrong: D cut off, E bypassed
+        3. not tried
+      Dee (easy-37): 0/3
+        1. wrong: B bypassed, C glows
+        2. not tried
+        3. not tried
+      Class: right 0, not tried 8, short circuit 0, glows 1, cut off 2, bypassed 3, balanced 0
+      out/marks.html
+
+      """
+  })
+}
+
 // Checks that marking these rows prints and saves nothing and exits with 2, and returns the errors.
 fn refusal_of(rows: Str, options: Str = "") -> Text {
   write_file("answers.csv", rows)
@@ -368,7 +485,14 @@ test "an option that's given twice is refused by name, even with the same value"
 
 test "--hints given twice is the same as once" with scenarios {
   with_tool(() => {
-    expect run_command("out --seed 7 --hints --hints") == run_command("out --seed 7 --hints")
+    hints = """
+        1. Hint: close 1 of the 3 switches.
+        2. Hint: close 3 of the 4 switches, including S1.
+        3. Hint: close 3 of the 5 switches, including S1.
+
+      """
+    expect run_command("out --seed 7 {each("--hints", "--hints --hints")}")
+      == CommandResult { stdout: saved("mixed-7") + hints }
   })
 }
 
