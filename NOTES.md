@@ -57,7 +57,7 @@ None.
   would fill more than half the page is cut short there.
 - The marks are printed only once marks.html is saved.
 - A short's path has no arrows, and the other wires are drawn plain, since they may carry current too.
-- A ring is dashed, and its sentence given, only if current enters it at one point and leaves at another.
-  Rings that share a wire count as one, and those that only share a corner don't. Any other ring is
-  gray, even if current passes several of its corners. A short's diagram marks no rings.
+- Rings that share a wire count as one, and those that only share a corner don't. A ring is gray if all
+  the current that comes to each of its corners leaves by that same corner. The sentence about rings
+  is given only where one is dashed, and a short's diagram has none.
 - A sheet's hints are printed only once its three files are saved.
