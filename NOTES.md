@@ -1,8 +1,5 @@
 # Notes
 
-## Open questions
-None.
-
 ## Rules that must always hold
 1. Exactly one switch setting lights the requested bulbs and no others.
 2. That setting never shorts the generator.
@@ -20,44 +17,49 @@ None.
 11. Every hint is true of the key's setting, and the printed one is the sheet's.
 12. `--hints` changes only a sheet's lines of story, so a class with both kinds is marked together.
 13. A sheet, a key and each pupil's marks print on one A4 page, with no text clipped or overlapping,
-    apart from a name that would fill over half the page. That includes up to two accents on a letter.
+    apart from the names that README.md warns of.
 
 ## Other rules
-- A shared path is a glowing bulb that carries all the current of two or more other branches of
-  requested bulbs, which would go dark if it were unscrewed. One is enough for a goal, even if tracing
-  complete loops would also find the answer.
-- A bypass counts as a goal's idea only if opening one closed switch would light that bulb.
-- A goal has at least two glowing bulbs and one dark one. Its answer is never all open or all closed.
-- Every bulb glows in some setting, no two bulbs always glow together, and no switch has to be in one
-  position for anything to glow.
-- Plain wires never join the two ends of a bulb or a switch. In an answer, wires and closed switches
-  never make a ring, since the laws wouldn't say which of them carry the current.
-- Of a circuit's suitable goals, one with the most different brightnesses is chosen.
-- A sheet's three circuits differ, but two sheets may share one, most often at the easy level.
-- A dark bulb is called cut off, bypassed or balanced, and the key and the pupils' pages explain those
-  in the same words. In a key, a balanced one is rare, and only in hard puzzles.
-- A bulb is cut off if no complete loop passes through both it and the generator. Otherwise it's bypassed
-  if wires and closed switches join its two ends, or all the ends of a group of bulbs that it's in, even
-  if they carry no current. It's balanced only if it's neither.
-- Tied bulbs share a rank, and the next rank skips: 1, 2, 2, 4. Dark bulbs come last, with no rank.
-- `--seed` is from 0 to 9223372036854775807. A run whose `--sheets` would count past that is refused.
-- `--hints` given twice is the same as once.
-- The folder is made if it's missing, and files of the same name are replaced. A run stops at the first
-  file that it can't save, and keeps those that it has saved.
-- A run also stops, with 141, if its output is a pipe that closes, as with `| head`. If it can't print
-  for another reason, it saves everything and exits with 101.
-- Each file is saved whole or not at all. A run that's interrupted may leave its last sheet without a
-  key or a table, and a hidden file whose name ends in `.saving~`, which can be deleted.
-- In a file of answers, a row is empty if all its cells are blank, however many it has. Spaces around
-  a quoted cell are allowed, and so are zeros before a sheet's number.
+
+### Puzzles
+- **Circuits.** Every bulb glows in some setting, no two bulbs always glow together, and no switch has
+  to be in one position for anything to glow. Plain wires never join the two ends of a bulb or a
+  switch. A sheet's three circuits differ, but two sheets may share one, most often at the easy level.
+- **Goals.** A bypassed bulb counts for a goal only if opening one closed switch would light it. A
+  shared path is a glowing bulb that carries all the current of two or more other glowing bulbs, which
+  meet it at a fork and would go dark if it were unscrewed. One is enough, even if tracing complete
+  loops would also find the answer. Of a circuit's suitable goals, one with the most different
+  brightnesses is chosen.
+
+### Keys and pupils' pages
+- **Dark bulbs.** A bulb is cut off if no complete loop passes through both it and the generator.
+  Otherwise it's bypassed if wires and closed switches join its two ends, or all the ends of a group
+  of bulbs that it's in, even if they carry no current. It's balanced only if it's neither, which in a
+  key is rare, and only in hard puzzles. Both kinds of page explain these in the same words.
+- **Ranks.** Tied bulbs share a rank, and the next rank skips: 1, 2, 2, 4. Dark bulbs come last, with
+  no rank.
+- **Rings.** A ring is a loop of only wires and closed switches, and the laws don't say how a current
+  divides round one. So a key's answer never has one. On a pupil's page, a ring is dashed in blue, with
+  no arrows, if current enters it at one point and leaves at another. It's gray if all the current
+  that comes to each corner leaves by that same corner. Rings that share a wire count as one, and those
+  that only share a corner don't. The sentence about rings is given only where one is dashed.
+- **Shorts.** A short's path has no arrows. The other wires are drawn plain, even on a ring, since they
+  may carry current too.
+
+### Files of answers
+- A row is empty if all its cells are blank, however many it has. Spaces around a quoted cell are
+  allowed, and so are zeros before a sheet's number.
 - A bad row is reported once, with all that's wrong with it, under the line on which it starts. A
   broken quote ends the list.
 - A name's control characters are printed as spaces, so that it keeps to its line. On the page, a line
-  break in a name shows as a space, and a long name wraps and makes the puzzles smaller. One that
-  would fill more than half the page is cut short there.
-- The marks are printed only once marks.html is saved.
-- A short's path has no arrows, and the other wires are drawn plain, since they may carry current too.
-- Rings that share a wire count as one, and those that only share a corner don't. A ring is gray if all
-  the current that comes to each of its corners leaves by that same corner. The sentence about rings
-  is given only where one is dashed, and a short's diagram has none.
-- A sheet's hints are printed only once its three files are saved.
+  break in a name shows as a space.
+
+### Runs
+- `--seed` is from 0 to 9223372036854775807. A run whose `--sheets` would count past that is refused.
+- The folder is made if it's missing, and files of the same name are replaced. A run stops at the first
+  file that it can't save, and keeps those that it has saved. A sheet's hints are printed only once its
+  three files are saved.
+- Each file is saved whole or not at all. A run that's interrupted may leave its last sheet without a
+  key or a table, and a hidden file whose name ends in `.saving~`, which can be deleted.
+- A run stops with 141 if its output is a pipe that closes, as with `| head`. If it can't print for
+  another reason, it saves everything and exits with 101.

@@ -74,12 +74,12 @@ The class's line counts each answer once under each word that it has, apart from
 
 marks.html stands alone, and prints from a browser with one A4 page for each pupil. Each puzzle has
 its goal, its verdict and its diagram with the pupil's own setting, drawn and ranked as in the key.
-So a pupil who was wrong can try again. A short has one path marked in red, and no ranking. A ring
-of wires and closed switches is dashed in blue, with no arrows, if current enters it at one point and
-leaves at another. Otherwise it's gray. An untried diagram is the sheet's.
+So a pupil who was wrong can try again. A short has one path marked in red, and no ranking. An
+untried diagram is the sheet's. The page explains its own words and colors.
 
-A name of sixty characters fits, and its letters show whole with up to two accents each, above or
-below. A letter with more than two may be clipped, or touch another line of the name.
+A name of sixty characters fits. A long name wraps and makes the puzzles smaller, and one that would
+fill more than half the page is cut short there. Letters show whole with up to two accents each,
+above or below. A letter with more than two may be clipped, or touch another line of the name.
 
 A row is bad if it has the wrong number of cells, a broken quote, no name, a sheet that can't be
 made, or a word that isn't one of that puzzle's switches or bulbs. Each is reported with its line,

@@ -69,7 +69,7 @@ test "apart from the goal, the whole sheet is the same whatever the answer is" {
     for answer in 0..exercise.puzzle.survey.flows.size {
       puzzle = Puzzle.with_answer(exercise.puzzle.survey, answer) else continue
 
-      // The scenes only have lamps for the goals that NOTES.md allows.
+      // The scenes only have lamps for the goals that a sheet can have.
       if puzzle.glowing_bulbs().size < 2 or puzzle.dark_bulbs().is_empty() { continue }
       expect split_wishes(sheet("test", [Exercise { ..exercise, puzzle }])).0 == expected
       if answer != exercise.puzzle.answer { compared += 1 }
