@@ -1,27 +1,23 @@
-#!/usr/bin/env python3
+#!/usr/bin/env -S python3 -B
 """Makes sheets with hints and without, and checks each hint against the pictures.
 
-A hint's puzzle is solved as in solve_pictures.py. Give a number to try more sheets of each level.
+Give a number to try more sheets of each level.
 """
 import itertools
-import os
 import re
-import subprocess
 import sys
 import xml.etree.ElementTree as xml
 from pathlib import Path
 
-sys.dont_write_bytecode = True
-from solve_pictures import find, is_switch, mark_sheet, read_diagram
-
-
-def run(*args):
-    return subprocess.run([os.environ["PROGRAM"], *args], check=True, stdout=subprocess.PIPE).stdout.decode()
+from helpers.checks import check_puzzle
+from helpers.model import is_switch
+from helpers.pictures import find, read_diagram
+from helpers.program import run
 
 
 def check_hint(card, key, table):
     """Checks the card's hint, and returns its words."""
-    parts, answer = mark_sheet(card, table)
+    parts, answer = check_puzzle(card, table)
     assert read_diagram(key)[1] == answer
     switches = list(filter(is_switch, parts))
     [hint] = find(card, "story")
@@ -40,7 +36,7 @@ def without_stories(sheet):
 
 
 def check_level(level, count):
-    options = ["--level", level, "--seed", "0", "--sheets", str(count)]
+    options = ["--level", level, "--seed", 0, "--sheets", count]
     run("plain", *options)
     printed, lines = run("hinted", *options, "--hints"), []
     for seed in range(count):

@@ -1,23 +1,21 @@
-#!/usr/bin/env python3
+#!/usr/bin/env -S python3 -B
 """Marks every setting of some sheets, and checks all that's printed and drawn for each one.
 
-The circuits and goals are read from the sheets' pictures, and solved as in solve_pictures.py. Give a
+The circuits and goals are read from the sheets' pictures, and solved by helpers/model.py. Give a
 number to try more sheets of each level.
 """
 import collections
-import csv
 import itertools
 import os
 import random
 import re
-import subprocess
 import sys
 import xml.etree.ElementTree as xml
 
-sys.dont_write_bytecode = True
-from solve_pictures import (
-    find, is_bulb, is_switch, lit, loops, mark_flow, mark_ranking, read_diagram, solve, texts, why_dark,
-)
+from helpers.checks import check_flow, check_ranking
+from helpers.model import is_bulb, is_switch, lit, loops, solve, why_dark
+from helpers.pictures import find, goal_of, pupil_pages, read_diagram, texts
+from helpers.program import mark, run
 
 WORDS = ["right", "not tried", "short circuit", "glows", "cut off", "bypassed", "balanced"]
 SHORT_NOTE = (
@@ -25,14 +23,6 @@ SHORT_NOTE = (
     "There may be other such paths too."
 )
 RING_NOTE = "Dashed blue wires make a ring, with no arrows: nothing says how current divides there."
-
-
-def run(*args):
-    return subprocess.run([os.environ["PROGRAM"], *args], check=True, stdout=subprocess.PIPE).stdout.decode()
-
-
-def goal_of(card):
-    return {label for label, _, wish in map(texts, find(card, "wish")) if wish == "must glow"}
 
 
 def in_words(items):
@@ -103,8 +93,8 @@ def check_drawing(card, parts, closed):
     assert not wires["short"]
 
     # A dashed ring is drawn with no current of its own, so it has no arrows and isn't live.
-    mark_flow(card, parts, currents | dict.fromkeys(dashed, 0))
-    mark_ranking(card, parts, closed, currents)
+    check_flow(card, parts, currents | dict.fromkeys(dashed, 0))
+    check_ranking(card, parts, closed, currents)
     if not lit(currents):
         seen.add("no current")
     return RING_NOTE if dashed else ""
@@ -165,17 +155,13 @@ def check_sheet(sheet):
     puzzles = find(xml.parse(f"sheets/{sheet}-sheet.svg").getroot(), "puzzle")
     rows = list(itertools.zip_longest(*map(tries, puzzles), fillvalue=(set(), set())))
     names = [f'Zoë "{at}", <i>&amp;' for at in range(len(rows))]
-    with open("answers.csv", "w", encoding="utf-8-sig", newline="") as file:
-        csv.writer(file).writerows([name, sheet] + [typed(*one) for one in row] for name, row in zip(names, rows))
-    printed = run("out", "--mark", "answers.csv")
+    answers = [[name, sheet] + [typed(*one) for one in row] for name, row in zip(names, rows)]
+    printed, marks = mark(answers, encoding="utf-8-sig")
     assert os.listdir("out") == ["marks.html"]
-    with open("out/marks.html", encoding="utf-8") as file:
-        whole = file.read()
-    assert not re.search(r"src=|href=|url\(|@import|<script", whole), "it doesn't stand alone"
+    assert not re.search(r"src=|href=|url\(|@import|<script", marks), "it doesn't stand alone"
 
     lines, counts = [], dict.fromkeys(WORDS, 0)
-    pages = [xml.fromstring(page) for page in re.findall(r"<section>.*?</section>", whole, re.S)]
-    for name, row, page in zip(names, rows, pages, strict=True):
+    for name, row, page in zip(names, rows, pupil_pages(marks), strict=True):
         cards = zip(find(page, "puzzle"), puzzles, row, strict=True)
         verdicts = [check_card(card, puzzle, *answer) for card, puzzle, answer in cards]
         score = sum(one.startswith("right") for one in verdicts)

@@ -1,20 +1,17 @@
-#!/usr/bin/env python3
+#!/usr/bin/env -S python3 -B
 """Takes each page's legend at its word, and checks that it gives the page's dark bulbs their reasons.
 
 It reads the keys of some sheets, and the marks for all their settings. Give a number to try more
 sheets of each level.
 """
-import csv
 import itertools
-import os
 import re
-import subprocess
 import sys
 import xml.etree.ElementTree as xml
-from pathlib import Path
 
-sys.dont_write_bytecode = True
-from solve_pictures import find, is_bulb, is_switch, lit, loops, read_diagram, solve, texts
+from helpers.model import is_bulb, is_switch, lit, loops, solve
+from helpers.pictures import dark_bulbs, find, pupil_pages, read_diagram, texts
+from helpers.program import mark, run
 
 
 def is_cut_off(parts, closed, bulb):
@@ -79,7 +76,7 @@ def check_page(name, page, legend):
     known = [f"A dark bulb is {reason} {words}" for reason, (words, _) in READINGS.items()]
     assert said == known, f"nothing checks these words: {[words for words in said if words not in known]}"
     for card in find(page, "puzzle"):
-        dark = [(bulb, given) for rank, bulb, _, given in map(texts, find(card, "place")) if rank == "dark"]
+        dark = dark_bulbs(card)
         if not dark:
             continue
         parts, closed = read_diagram(card)
@@ -89,10 +86,6 @@ def check_page(name, page, legend):
             seen.add(given)
 
 
-def run(*args):
-    subprocess.run([os.environ["PROGRAM"], "out", *args], check=True, stdout=subprocess.DEVNULL)
-
-
 def settings(card):
     switches = list(filter(is_switch, texts(find(card, "diagram")[0])))
     return [" ".join(some) for size in range(len(switches)) for some in itertools.combinations(switches, size + 1)]
@@ -100,16 +93,13 @@ def settings(card):
 
 def check_sheet(sheet):
     level, seed = sheet.split("-")
-    run("--level", level, "--seed", seed)
+    run("out", "--level", level, "--seed", seed)
     key = xml.parse(f"out/{sheet}-key.svg").getroot()
     check_page(f"{sheet}'s key", key, " ".join(line.text for line in find(key, "note")))
 
     rows = itertools.zip_longest(*map(settings, find(key, "puzzle")), fillvalue="")
-    with open("answers.csv", "w", newline="") as file:
-        csv.writer(file).writerows(["Ann", sheet, *row] for row in rows)
-    run("--mark", "answers.csv")
-    pages = re.findall(r"<section>.*?</section>", Path("out/marks.html").read_text(encoding="utf-8"), re.S)
-    for page in map(xml.fromstring, pages):
+    _, marks = mark(["Ann", sheet, *row] for row in rows)
+    for page in pupil_pages(marks):
         check_page(f"{sheet}'s marks", page, "".join(find(page, "legend")[0].itertext()))
 
 
