@@ -3,7 +3,7 @@ import markup
 import ./ideas { Bypass, Darkness, SharedPath, meaning }
 import ./labels { bulb_label, switch_label }
 import ./maker { Exercise }
-import ./page { note_width, page }
+import ./page { Header, cards, note_width, page }
 import ./prose { in_words, wrap }
 import ./puzzle { Puzzle }
 import ./ranking { ranking_table, row_height }
@@ -24,7 +24,15 @@ pub fn key(name: Str, exercises: [Exercise]) -> Text {
     wrap("• A dark bulb is {reason.words} {meaning(reason)}".words().list(), legend_width)
   })
 
-  page("Which Bulbs Will Glow? Key", name, how_to_read + reasons, exercises, :solved, panel)
+  header = Header {
+    title: "Which Bulbs Will Glow? Key",
+    title_y: 60,
+    subtitle_y: 84,
+    notes: how_to_read + reasons,
+    note_size: :small,
+  }
+
+  page(name, header, cards(exercises, :solved, panel))
 }
 
 fn panel(exercise: Exercise, start: Spot) -> List<Html> {

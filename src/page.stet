@@ -1,11 +1,11 @@
-// The layout that the sheet and its key share: a heading, a box of notes, and a card for each
-// puzzle. The pupils' marks have the same cards.
+// The layout that the sheet and its key share: a header with a box of notes, and a card for
+// each puzzle. The pupils' marks have the same cards.
 import markup
 import ./diagram { View, diagram }
 import ./maker { Exercise }
 import ./svg { Spot }
 
-const margin = 30
+pub const margin = 30
 pub const inner_width = svg.page_width - 2 * margin
 pub const card_height = 278
 
@@ -15,38 +15,49 @@ pub const panel_width = 262
 // How many characters of small text fit across the panel.
 pub const note_width = 46
 
-// `notes` has up to eight lines, and is in small text if it has over six. `panel` fills in a card's
-// panel, given the start of its heading.
-pub fn page(
-  title: Str,
-  name: Str,
-  notes: [Str],
-  exercises: [Exercise],
-  view: View,
-  panel: fn(Exercise, Spot) -> List<Html>,
-  has_name_line: Bool = false,
-) -> Text {
-  (title_y, subtitle_y) = if has_name_line { (46, 64) } else { (60, 84) }
-  var shapes: List<Html> = [
-    svg.text("title", Spot { x: margin, y: title_y }, title),
-    svg.text("quiet", Spot { x: margin, y: subtitle_y }, "The Pedal Picture House, sheet {name}"),
+// All that's above the cards.
+pub data Header {
+  title: Text,
+  title_y: Int,
+  subtitle_y: Int,
+  notes: List<Text>,
+  note_size: NoteSize,
+  extras: List<Html> = [],  // any shapes of the page's own
+}
+
+// The box has room for six regular lines, or eight small ones.
+pub table NoteSize | class: Str   | first_y: Int | spacing: Int {
+  regular          | "note"       | 124          | 18
+  small            | "note small" | 119          | 14
+}
+
+pub fn page(name: Str, header: Header, puzzles: List<Html>) -> Text {
+  subtitle = "The Pedal Picture House, sheet {name}"
+  frame: List<Html> = [
+    svg.text("title", Spot { x: margin, y: header.title_y }, header.title),
+    svg.text("quiet", Spot { x: margin, y: header.subtitle_y }, subtitle),
     pedal_cinema(Spot { x: svg.page_width - margin - 190, y: 74 }),
     svg.box("rules", Spot { x: margin, y: 102 }, inner_width, 124, rounding: 8),
   ]
-  if has_name_line { shapes.push(name_line(Spot { x: margin, y: 93 })) }
-  (class, first_y, step) = if notes.size <= 6 { ("note", 124, 18) } else { ("note small", 119, 14) }
-  for at, note in notes {
-    shapes.push(svg.text(class, Spot { x: margin + 14, y: first_y + step * at }, note))
-  }
-
-  for at, exercise in exercises {
-    corner = Spot { x: margin, y: 236 + at * (card_height + 10) }
-    shapes.push(card(at + 1, exercise, view, corner, start => panel(exercise, start)))
-  }
-
-  svg.page("{title} ({name})", shapes)
+  size = header.note_size
+  notes =
+    svg.lines(size.class, Spot { x: margin + 14, y: size.first_y }, size.spacing, header.notes)
+  svg.page("{header.title} ({name})", frame + header.extras + notes + puzzles)
 }
 
+// A card for each exercise, down the page.
+pub fn cards(
+  exercises: [Exercise],
+  view: View,
+  panel: fn(Exercise, Spot) -> List<Html>,
+) -> List<Html> {
+  List.filled_by(exercises.size, at => {
+    corner = Spot { x: margin, y: 236 + at * (card_height + 10) }
+    card(at + 1, exercises[at], view, corner, start => panel(exercises[at], start))
+  })
+}
+
+// `panel` fills in the card's panel, given the start of its heading.
 pub fn card(
   number: Int,
   exercise: Exercise,
@@ -62,11 +73,6 @@ pub fn card(
     svg.text("small quiet end", start.moved(panel_width, 0), exercise.level.title),
   ]
   svg.group("puzzle", frame + panel(start))
-}
-
-fn name_line(start: Spot) -> Html {
-  blank = svg.line("blank", start.moved(46, 2), start.moved(490, 2))
-  svg.group("name-line", [svg.text("strong", start, "Name:"), blank])
 }
 
 // A bicycle whose lamp throws a film on a screen. `hub` is the middle of its back wheel.

@@ -4,10 +4,10 @@ import ./diagram
 import ./hint { hint }
 import ./labels { bulb_label, switch_label }
 import ./maker { Exercise }
-import ./page { page, panel_width }
+import ./page { Header, cards, margin, page, panel_width }
 import ./svg { Spot }
 
-const rules: [Str; 6] = [
+const rules: List<Text> = [
   "You are wiring a little cinema, powered by one pedal generator, G. Close some of the switches so that just the right",
   "bulbs glow. Each puzzle has exactly one answer. Wires join wherever they meet.",
   "• Wires are ideal: they have no resistance, and nor do closed switches. Nothing flows through an open switch.",
@@ -17,15 +17,26 @@ const rules: [Str; 6] = [
 ]
 
 pub fn sheet(name: Str, exercises: [Exercise], has_hints: Bool = false) -> Text {
+  // The titles ride high, to leave room for the pupil's name.
+  header = Header {
+    title: "Which Bulbs Will Glow?",
+    title_y: 46,
+    subtitle_y: 64,
+    notes: rules,
+    note_size: :regular,
+    extras: [name_line(Spot { x: margin, y: 93 })],
+  }
+
   page(
-    "Which Bulbs Will Glow?",
     name,
-    rules,
-    exercises,
-    :unsolved,
-    (exercise, start) => panel(exercise, start, has_hints),
-    has_name_line: true,
+    header,
+    cards(exercises, :unsolved, (exercise, start) => panel(exercise, start, has_hints)),
   )
+}
+
+fn name_line(start: Spot) -> Html {
+  blank = svg.line("blank", start.moved(46, 2), start.moved(490, 2))
+  svg.group("name-line", [svg.text("strong", start, "Name:"), blank])
 }
 
 fn panel(exercise: Exercise, start: Spot, has_hint: Bool) -> List<Html> {

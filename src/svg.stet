@@ -32,6 +32,11 @@ pub fn text(class: Str, start: Spot, words: Str) -> Html {
   "<text class='{class}' x='{start.x}' y='{start.y}'>{words}</text>\n"
 }
 
+// Lines of text, one below another, whose baselines are `spacing` apart.
+pub fn lines(class: Str, start: Spot, spacing: Int, words: [Str]) -> List<Html> {
+  List.filled_by(words.size, at => text(class, start.moved(0, spacing * at), words[at]))
+}
+
 pub fn group(class: Str, shapes: [Html]) -> Html {
   "<g class='{class}'>\n{Html.join(shapes)}</g>\n"
 }
