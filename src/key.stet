@@ -3,7 +3,7 @@ import markup
 import ./ideas { Bypass, Darkness, SharedPath, meaning }
 import ./labels { bulb_label, switch_label }
 import ./maker { Exercise }
-import ./page { Header, cards, note_width, page }
+import ./page { Header, cards, page, small_spacing, small_text }
 import ./prose { in_words, wrap }
 import ./puzzle { Puzzle }
 import ./ranking { ranking_table, row_height }
@@ -42,12 +42,9 @@ fn panel(exercise: Exercise, start: Spot) -> List<Html> {
 
   var next = start.moved(0, 66 + row_height * puzzle.circuit().bulbs().size)
   for note in things_to_notice(puzzle) {
-    for line in wrap(note.words().list(), note_width) {
-      shapes.push(svg.text("small", next, line))
-      next.y += 14
-    }
-
-    next.y += 4
+    lines = small_text(note, next)
+    next.y += small_spacing * lines.size + 4
+    shapes.append(lines)
   }
 
   shapes

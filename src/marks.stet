@@ -5,7 +5,7 @@ import ./circuit { Setting }
 import ./diagram { View }
 import ./ideas { Darkness, meaning }
 import ./labels { bulb_label }
-import ./page { card, card_height, inner_width, note_width }
+import ./page { card, card_height, inner_width, small_text }
 import ./prose { in_words, wrap }
 import ./puzzle { Puzzle, Survey }
 import ./ranking { ranking_table, row_height }
@@ -109,19 +109,14 @@ fn names(puzzle: Puzzle, bulbs: [Size]) -> Text {
 
 // What a setting does. This isn't given the puzzle's answer, so it can't give that away.
 fn outcome(survey: Survey, setting: Setting, start: Spot) -> List<Html> {
-  if survey.flows[setting].is_short() { return note(short_note, start) }
+  if survey.flows[setting].is_short() { return small_text(short_note, start) }
   circuit = survey.circuit
   table = ranking_table(survey, setting, start)
   for at in 0..circuit.parts.size {
     if is_on_live_ring(circuit, setting, survey.flows[setting], at) {
-      return table + note(ring_note, start.moved(0, 20 + row_height * circuit.bulbs().size))
+      return table + small_text(ring_note, start.moved(0, 20 + row_height * circuit.bulbs().size))
     }
   }
 
   table
-}
-
-fn note(words: Str, start: Spot) -> List<Html> {
-  lines = wrap(words.words().list(), note_width)
-  List.filled_by(lines.size, at => svg.text("small", start.moved(0, 14 * at), lines[at]))
 }

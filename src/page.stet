@@ -3,6 +3,7 @@
 import markup
 import ./diagram { View, diagram }
 import ./maker { Exercise }
+import ./prose { wrap }
 import ./svg { Spot }
 
 pub const margin = 30
@@ -11,9 +12,6 @@ pub const card_height = 278
 
 // Each card has a panel of this width, to the right of its diagram.
 pub const panel_width = 262
-
-// How many characters of small text fit across the panel.
-pub const note_width = 46
 
 // All that's above the cards.
 pub data Header {
@@ -73,6 +71,15 @@ pub fn card(
     svg.text("small quiet end", start.moved(panel_width, 0), exercise.level.title),
   ]
   svg.group("puzzle", frame + panel(start))
+}
+
+// How many characters of small text fit across a panel, and how far apart its lines are.
+const small_width = 46
+pub const small_spacing = 14
+
+// Wraps the words to fit a panel, and returns a shape for each line.
+pub fn small_text(words: Str, start: Spot) -> List<Html> {
+  svg.lines("small", start, small_spacing, wrap(words.words().list(), small_width))
 }
 
 // A bicycle whose lamp throws a film on a screen. `hub` is the middle of its back wheel.
