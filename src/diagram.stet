@@ -14,6 +14,9 @@ pub const height = 204
 // Half the length of a symbol, along its wire.
 const reach = 14
 
+// How the key and the pupils' pages explain the wires.
+pub const wire_legend = "Thick orange wires carry current, which follows the arrows from + to −. Thin gray wires carry none."
+
 pub type View = unsolved | solved | tried(Setting)
 
 pub fn diagram(exercise: Exercise, view: View, corner: Spot) -> Html {

@@ -1,5 +1,6 @@
 // The teacher's page, with each answer, its currents, the bulbs by brightness and what to notice.
 import markup
+import ./diagram { wire_legend }
 import ./ideas { Bypass, Darkness, SharedPath, meaning }
 import ./labels { bulb_label, switch_label }
 import ./maker { Exercise }
@@ -11,7 +12,7 @@ import ./svg { Spot }
 
 const how_to_read: List<Text> = [
   "Each diagram shows the only setting that meets its goal. Wires are ideal, and bulbs are equal fixed resistances.",
-  "• Thick orange wires carry current, which follows the arrows from + to −. Thin gray wires carry none.",
+  "• {wire_legend}",
   "• Currents are exact. One bulb alone on the generator would have a current of 1 and a brightness of 1.",
   "• Brightness is the power that a bulb takes, which is its current squared. Equally bright bulbs share a rank.",
 ]

@@ -2,7 +2,7 @@
 import markup
 import ./answers { Attempt, Pupil }
 import ./circuit { Setting }
-import ./diagram { View }
+import ./diagram { View, wire_legend }
 import ./ideas { Darkness, meaning }
 import ./labels { bulb_label }
 import ./page { card, card_height, inner_width, small_text }
@@ -13,6 +13,8 @@ import ./report { score, verdict_text }
 import ./rings { is_on_live_ring }
 import ./svg { Spot }
 
+// This adds to svg.style. It lays out the HTML, and colors rings and shorts, which only a pupil's
+// own setting can have, so sheets and keys have no use for them.
 const style: Html = embed "marks_style.html"
 
 fn legend() -> Html {
@@ -24,7 +26,7 @@ fn legend() -> Html {
     Its <b>extra</b> is right if it names exactly the bulbs of rank 1. With no switch ticked, a puzzle is <b>not tried</b>.</p>
     <p>• A <b>wrong</b> answer lists the bulbs that miss the goal. A bulb <b>glows</b> if it has any current at all.</p>
     {reasons}<p>• A <b>short circuit</b> joins the generator's + to its − through only wires and closed switches.</p>
-    <p>• Thick orange wires carry current, which follows the arrows from + to −. Thin gray wires carry none.</p>
+    <p>• {wire_legend}</p>
     <p>• One bulb alone on the generator would have a current of 1. Brightness is current squared, and equal bulbs share a rank.</p>
     </div>
     """

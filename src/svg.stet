@@ -1,4 +1,5 @@
-// Shapes and text for an A4 page. Their colors and fonts come from the classes in style.html.
+// Shapes and text for an A4 page. Their colors and fonts come from the classes in style.html, which
+// every page has. The pupils' marks add the colors of rings and shorts, in marks_style.html.
 import markup
 
 pub const page_width = 794
