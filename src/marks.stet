@@ -6,10 +6,10 @@ import ./diagram { View, wire_legend }
 import ./ideas { Darkness, meaning }
 import ./labels { bulb_label }
 import ./page { card, card_height, inner_width, small_text }
-import ./prose { in_words, wrap }
+import ./prose { in_words, with_commas, wrap }
 import ./puzzle { Puzzle, Survey }
 import ./ranking { ranking_table, row_height }
-import ./report { score, verdict_text }
+import ./report { score, verdict_phrases }
 import ./rings { is_on_live_ring }
 import ./svg { Spot }
 
@@ -81,8 +81,9 @@ fn attempt_card(number: Int, attempt: Attempt) -> Html {
   "<svg viewBox='0 0 {inner_width + 2} {card_height + 2}'>\n{drawn}</svg>\n"
 }
 
-// How many characters of a verdict fit across the panel.
+// How many characters of a verdict fit across the panel, and how far apart its lines are.
 const verdict_width = 36
+const verdict_spacing = 15
 
 fn panel(attempt: Attempt, view: View, start: Spot) -> List<Html> {
   puzzle = attempt.exercise.puzzle
@@ -92,14 +93,11 @@ fn panel(attempt: Attempt, view: View, start: Spot) -> List<Html> {
   ]
 
   // A line may only end at a comma, so that a bulb stays with its word.
-  var next = start.moved(0, 55)
-  for line in wrap(verdict_text(attempt).replace(", ", ",\n").lines(), verdict_width) {
-    shapes.push(svg.text("verdict strong", next, line))
-    next.y += 15
-  }
-
+  verdict = wrap(with_commas(verdict_phrases(attempt)), verdict_width)
+  shapes.append(svg.lines("verdict strong", start.moved(0, 55), verdict_spacing, verdict))
   if view is :tried(setting) {
-    shapes.append(outcome(puzzle.survey, setting, next.moved(0, 4)))
+    below = start.moved(0, 59 + verdict_spacing * verdict.size)
+    shapes.append(outcome(puzzle.survey, setting, below))
   }
 
   shapes

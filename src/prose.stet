@@ -5,6 +5,11 @@ pub fn in_words(items: [Text]) -> Text {
   "{items[..items.size - 1].join(", ")} and {items[items.size - 1]}"
 }
 
+// Puts a comma after each item but the last.
+pub fn with_commas(items: [Text]) -> List<Text> {
+  List.filled_by(items.size, at => if at < items.size - 1 { "{items[at]}," } else { items[at] })
+}
+
 // Fills lines with the pieces, which are joined by spaces and never split.
 pub fn wrap(pieces: [Str], width: Size) -> List<Text> {
   var lines = List<Text>()
@@ -20,4 +25,5 @@ pub fn wrap(pieces: [Str], width: Size) -> List<Text> {
 }
 
 expect in_words(["A"]) == "A" and in_words(["A", "B", "C"]) == "A, B and C"
+expect with_commas(["A", "B", "C"]) == ["A,", "B,", "C"]
 expect wrap(["one", "two", "three", "four"], 7) == ["one two", "three", "four"]

@@ -8,7 +8,7 @@ pub fn report(pupils: [Pupil]) -> Text {
   for pupil in pupils {
     text.add("{one_line(pupil.name)} ({pupil.sheet}): {score(pupil)}\n")
     for at, attempt in pupil.attempts {
-      text.add("  {at + 1}. {verdict_text(attempt)}\n")
+      text.add("  {at + 1}. {verdict_phrases(attempt).join(", ")}\n")
       for word in words_of(attempt.verdict()) { counts.increment(word) }
     }
   }
@@ -29,19 +29,23 @@ fn points(pupil: Pupil) -> Int {
   pupil.attempts.count(attempt => attempt.verdict() is :right(_))
 }
 
-pub fn verdict_text(attempt: Attempt) -> Text {
+// Returns the parts of a verdict that commas go between.
+pub fn verdict_phrases(attempt: Attempt) -> List<Text> {
   circuit = attempt.exercise.puzzle.circuit()
   match attempt.verdict() {
-    :right(:not_tried) => "right"
-    :right(:right) => "right, extra right"
-    :right(:wrong) => "right, extra wrong"
-    :not_tried => "not tried"
-    :short_circuit => "wrong: short circuit"
-    :wrong(misses) => {
-      phrases = misses.map(miss => "{bulb_label(circuit, miss.bulb)} {fault_words(miss.fault)}")
-      "wrong: {phrases.join(", ")}"
-    }
+    :right(:not_tried) => ["right"]
+    :right(:right) => ["right", "extra right"]
+    :right(:wrong) => ["right", "extra wrong"]
+    :not_tried => ["not tried"]
+    :short_circuit => as_wrong(["short circuit"])
+    :wrong(misses) =>
+      as_wrong(misses.map(miss => "{bulb_label(circuit, miss.bulb)} {fault_words(miss.fault)}"))
   }
+}
+
+fn as_wrong(take reasons: List<Text>) -> List<Text> {
+  reasons[0].insert(0, "wrong: ")
+  reasons
 }
 
 fn fault_words(fault: Fault) -> Text {
