@@ -3,10 +3,11 @@ import csv
 import unicode
 import ./circuit { Circuit, is_closed }
 import ./labels { bulb_label, switch_label }
-import ./maker { Difficulty, Exercise, make_exercises }
+import ./maker { Exercise, make_exercises }
 import ./marking { Answer, Verdict, mark }
+import ./sheet_name { SheetName }
 
-pub data Pupil { name: Text, sheet: Text, attempts: List<Attempt> }
+pub data Pupil { name: Text, sheet: SheetName, attempts: List<Attempt> }
 
 pub data Attempt { exercise: Exercise, answer: Answer }
 
@@ -40,7 +41,7 @@ pub fn read_class(text: Str) -> List<Pupil> {
 }
 
 // The sheets that have been made so far, by name, since a whole class may share one.
-type Sheets = Map<Text, List<Exercise>>
+type Sheets = Map<SheetName, List<Exercise>>
 
 fn read_row(line: Size, cells: [Str], edit sheets: Sheets) -> Pupil {
   if cells.size != 5 {
@@ -50,14 +51,14 @@ fn read_row(line: Size, cells: [Str], edit sheets: Sheets) -> Pupil {
 
   var problems = List<Text>()
   if cells[0].is_empty() { problems.push("there's no name") }
-  (level, seed) = read_sheet(cells[1]) else {
+  sheet = SheetName.parse(cells[1]) else {
     problems.push("there's no sheet \"{cells[1]}\" (a sheet has a name like mixed-7)")
     fail BadRow { line, problems }
   }
 
-  sheet = "{level.name}-{seed}"
+  exercises = sheets.get_or_insert_by(sheet, () => make_exercises(sheet.level, sheet.seed))
   var attempts = List<Attempt>()
-  for at, exercise in sheets.get_or_insert_by(sheet, () => make_exercises(level, seed)) {
+  for at, exercise in exercises {
     (answer, unknown) = read_answer(exercise.puzzle.circuit(), cells[2 + at])
     for word in unknown {
       problems.push("puzzle {at + 1} has no switch or bulb \"{word}\"")
@@ -68,11 +69,6 @@ fn read_row(line: Size, cells: [Str], edit sheets: Sheets) -> Pupil {
 
   if not problems.is_empty() { fail BadRow { line, problems } }
   Pupil { name: cells[0], sheet, attempts }
-}
-
-fn read_sheet(cell: Str) -> (Difficulty, Int)? {
-  (level, digits) = cell.cut('-')
-  (try Difficulty.from_name(level.lower_ascii()), try Int.of(try (try digits).to_u64()))
 }
 
 // Also returns the words that name none of the circuit's switches or bulbs.

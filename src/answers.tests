@@ -1,3 +1,4 @@
+import ./maker { Difficulty }
 import ./samples { both_ideas }
 
 // Returns each pupil with their three settings, or else what's wrong with the file.
@@ -19,14 +20,6 @@ test "an answer's words may repeat, in any order and either case" {
 test "a word has to be just one of the circuit's labels" {
   word = each("S0", "S3", "S01", "S", "1", "E", "G", "AB", "S1,S2", "ſ1")
   expect read_answer(both_ideas(), "A {word} S1 {word}").1 == [word]
-}
-
-test "a sheet's name is a level and a number that --seed accepts" {
-  expect read_sheet("HaRd-007") == some((Difficulty.hard, 7))
-  expect read_sheet("easy-9223372036854775807") == some((Difficulty.easy, Int.max_value()))
-  expect read_sheet(each("", "7", "easy", "easy-", "easy--7", "easy-7-1", "easy- 7", "silly-7"))
-    is none
-  expect read_sheet("easy-9223372036854775808") is none
 }
 
 test "rows are read as a spreadsheet saves them, and may share a name or a sheet" {

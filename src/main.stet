@@ -10,6 +10,7 @@ import ./maker { Difficulty, is_good_sheet, make_exercises }
 import ./marks { marks }
 import ./report { one_line, report }
 import ./sheet { sheet }
+import ./sheet_name { SheetName }
 
 // Makes printable puzzles that ask which switches to close so that the right bulbs glow.
 data Options {
@@ -36,12 +37,12 @@ Options is cli.Cli { folder as "FOLDER", level as "--level" }
 claim before sheet(_, exercises, _) { is_good_sheet(exercises) }
 
 // Every sheet's number is one that --seed accepts, so that its key can be made again.
-claim before save_sheet(_, _, seed, _) { Seed.of(seed) is not none }
+claim before save_sheet(_, sheet_name, _) { Seed.of(sheet_name.seed) is not none }
 
 // A sheet's name decides its puzzles, so a later run can't leave a sheet with another's key.
-fn save_sheet(folder: Path, level: Difficulty, seed: Int, has_hints: Bool) {
-  name = "{level.name}-{seed}"
-  exercises = make_exercises(level, seed)
+fn save_sheet(folder: Path, sheet_name: SheetName, has_hints: Bool) {
+  name = "{sheet_name}"
+  exercises = make_exercises(sheet_name.level, sheet_name.seed)
   save(folder, "{name}-sheet.svg", sheet(name, exercises, has_hints))
   save(folder, "{name}-key.svg", key(name, exercises))
   save(folder, "{name}-currents.txt", listing(name, exercises))
@@ -63,7 +64,8 @@ fn save_sheets(options: Options) {
   first_seed = options.seed else Random.below(1_000_000)
   io.make_folders(options.folder.path())
   for at in 0..(options.sheets else 1) {
-    save_sheet(options.folder.path(), options.level else :mixed, first_seed + at, options.hints)
+    name = SheetName { level: options.level else :mixed, seed: first_seed + at }
+    save_sheet(options.folder.path(), name, options.hints)
   }
 }
 
