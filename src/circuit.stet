@@ -57,6 +57,20 @@ pub fn Part.other_end(self, node: Size) -> Size? {
   if @from == node { @to } else if @to == node { @from } else { none }
 }
 
+// With both its ends on one node, a part joins nothing.
+pub fn Part.shrunk_to(self, node: Size) -> Part { Part { ..self, from: node, to: node } }
+
+// Takes a part out by shrinking it, so that the others keep their positions.
+pub fn Circuit.without(self, at: Size) -> Circuit {
+  require at < @parts.size
+  claim result.node_count == @node_count
+  claim result.parts == @parts.with_item_at(at, @parts[at].shrunk_to(@parts[at].from))
+
+  var parts = @parts
+  parts[at] = parts[at].shrunk_to(parts[at].from)
+  Circuit { ..self, parts }
+}
+
 pub fn Circuit.setting_count(self) -> Size { 1 << @switch_count }
 
 // Returns the bulbs' positions in `parts`. Other modules refer to a bulb by that position.

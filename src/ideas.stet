@@ -337,14 +337,11 @@ fn touches(circuit: Circuit, island: [Size], bulb: Size, fork: Size) -> Bool {
   island[circuit.parts[bulb].from] == fork or island[circuit.parts[bulb].to] == fork
 }
 
-// Unscrews a bulb by putting both its ends on one node, so that the other parts keep their
-// positions.
+// The answer's currents, with a bulb unscrewed.
 fn flow_without(puzzle: Puzzle, bulb: Size) -> Flow {
   claim if puzzle.glows(bulb) { runs_without(puzzle, bulb, result) }
 
-  var parts = puzzle.circuit().parts
-  parts[bulb].to = parts[bulb].from
-  other = Circuit { ..puzzle.circuit(), parts }
+  other = puzzle.circuit().without(bulb)
   flow = solver.solve(other, puzzle.answer)
   prove if puzzle.glows(bulb) { not flow.is_short() } by {
     physics.unscrewing_is_safe(puzzle, bulb, other, flow)

@@ -28,11 +28,7 @@ fn is_on_ring(circuit: Circuit, setting: Setting, at: Size) -> Bool {
 
   part = circuit.parts[at]
   if part.role(setting) is not :conductor { return false }
-
-  // With both its ends on one node, the part joins nothing.
-  var parts = circuit.parts
-  parts[at].to = part.from
-  island = solver.joined_nodes(Circuit { ..circuit, parts }, setting)
+  island = solver.joined_nodes(circuit.without(at), setting)
   island[part.from] == island[part.to]
 }
 
@@ -71,8 +67,8 @@ fn whole_ring(circuit: Circuit, setting: Setting, at: Size) -> List<Size> {
   ring
 }
 
-// If the part touches the node, this puts both its ends on its other node.
+// If the part touches the node, this shrinks it to its other end.
 fn pulled_off(part: Part, node: Size) -> Part {
   end = part.other_end(node) else return part
-  Part { ..part, from: end, to: end }
+  part.shrunk_to(end)
 }
