@@ -117,7 +117,7 @@ Currents:
   doesn't pick. That current really crosses the ones that it does pick is only tested.
 - The fractions for currents and brightness are exact. Bulbs are ranked by the power that they take,
   and equal ones share a rank.
-- A dark bulb's reason follows from the wiring, in any setting that isn't a short (src/ideas.stet).
+- A dark bulb's reason follows from the wiring, in any setting that isn't a short (src/darkness.stet).
   It's cut off if no loop passes through both it and the generator. Otherwise it's bypassed if it has
   no such loop once the points that wires and closed switches join count as one, and else balanced.
   That the pages' simpler words for bypassed mean the same is only tested.

@@ -1,6 +1,6 @@
 import ./circuit { Part }
 import ./puzzle { Survey }
-import ./samples { AnyPart, any_circuit, bridge, bulb, bypass, circuit_of, switch, wire }
+import ./samples { bridge, bulb, bypass, circuit_of, switch, wire }
 
 fn puzzle_of(parts: [Part], answer: Setting = 0) -> Puzzle {
   Puzzle.with_answer(Survey(circuit_of(parts)), answer) else panic("that answer isn't the only one")
@@ -25,15 +25,6 @@ test "a bulb that no switch could light is bypassed, but isn't the puzzle's idea
   expect why_dark(puzzle.circuit(), puzzle.answer, 1) == :bypassed and bypasses(puzzle).is_empty()
 }
 
-test "the middle of a bridge is balanced" {
-  expect why_dark(circuit_of(bridge()), 0, 4) == :balanced
-}
-
-test "a bulb's reason follows the setting" {
-  circuit = circuit_of([switch(0, 0, 2), bulb(2, 3), bulb(3, 1), switch(1, 3, 1)])
-  expect why_dark(circuit, each(0, 2), 2) == :cut_off and why_dark(circuit, 3, 2) == :bypassed
-}
-
 test "a path is shared before a fork or after one" {
   shared = [SharedPath { trunk: 0, branches: [1, 2] }]
   expect shared_paths(puzzle_of([bulb(0, 2), bulb(2, 1), bulb(1, 3), wire(2, 3)])) == shared
@@ -44,14 +35,4 @@ test "bulbs in series or in parallel share nothing, and nor do those with anothe
   expect shared_paths(puzzle_of([bulb(0, 2), bulb(2, 3), bulb(3, 1)])).is_empty()
   expect shared_paths(puzzle_of([bulb(0, 1), bulb(0, 1), bulb(0, 1)])).is_empty()
   expect shared_paths(puzzle_of(bridge() + [bulb(0, 2)])).is_empty()
-}
-
-test "a glowing bulb is never taken for one that's cut off or bypassed" (
-  sketch: List<AnyPart>,
-  pick: u8,
-) {
-  survey = Survey(any_circuit(sketch.first_items(9)))
-  puzzle = Puzzle.with_answer(survey, Int(pick) % survey.flows.size) else return
-  expect puzzle.glowing_bulbs()
-    .all(bulb => why_dark(puzzle.circuit(), puzzle.answer, bulb) is :balanced)
 }

@@ -1,7 +1,8 @@
 // The teacher's page, with each answer, its currents, the bulbs by brightness and what to notice.
 import markup
+import ./darkness { Darkness, meaning }
 import ./diagram { wire_legend }
-import ./ideas { Bypass, Darkness, SharedPath, meaning }
+import ./ideas { Bypass, SharedPath }
 import ./labels { bulb_label, switch_label }
 import ./maker { Exercise }
 import ./page { Header, cards, page, small_spacing, small_text }

@@ -1,6 +1,6 @@
 // Marks a pupil's answer to one puzzle.
 import ./circuit { Setting }
-import ./ideas { Darkness, is_reason, why_dark }
+import ./darkness { Darkness, is_reason, why_dark }
 import ./puzzle { Puzzle, is_brighter, shows }
 
 // The switches that a pupil ticked, and the bulbs that they named as the brightest.

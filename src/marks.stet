@@ -2,8 +2,8 @@
 import markup
 import ./answers { Attempt, Pupil }
 import ./circuit { Setting }
+import ./darkness { Darkness, meaning }
 import ./diagram { View, wire_legend }
-import ./ideas { Darkness, meaning }
 import ./labels { bulb_label }
 import ./page { card, card_height, inner_width, small_text }
 import ./prose { in_words, with_commas, wrap }

@@ -1,7 +1,7 @@
 // The table of a setting's bulbs, the brightest first, with the reason for each dark one.
 import markup
 import ./circuit { Setting }
-import ./ideas { why_dark }
+import ./darkness { why_dark }
 import ./labels { bulb_label }
 import ./page { panel_width }
 import ./puzzle { Survey }

@@ -1,6 +1,6 @@
 // Puts the marks into words, for each pupil and for the class.
 import ./answers { Attempt, Pupil }
-import ./ideas { Darkness }
+import ./darkness { Darkness }
 import ./labels { bulb_label }
 import ./marking { Fault, Verdict }
 
