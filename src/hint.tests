@@ -1,13 +1,11 @@
 import ./maker { make_exercises }
-import ./puzzle { Survey }
-import ./samples { bulb, circuit_of, switch }
+import ./samples { bulb, circuit_of, puzzle_of, switch }
 
 // Each switch has a bulb of its own, so any setting can be the answer.
 fn hint_for(switch_count: Size, answer: Setting) -> Text {
   parts = List.filled_by(switch_count, at => switch(at, 0, at + 2))
     + List.filled_by(switch_count, at => bulb(at + 2, 1))
-  puzzle = Puzzle.with_answer(Survey(circuit_of(parts)), answer) else panic("it has a rival")
-  hint(puzzle).sentence()
+  hint(puzzle_of(circuit_of(parts), answer)).sentence()
 }
 
 test "a hint counts the closed switches, and names the lowest" {

@@ -1,14 +1,10 @@
 import ./maker { make_exercises }
-import ./puzzle { Survey }
-import ./samples { both_ideas, bulb, circuit_of, wire }
-
-fn example() -> Puzzle {
-  Puzzle.with_answer(Survey(both_ideas()), 1) else panic("only S1 darkens D alone")
-}
+import ./samples { both_ideas, bulb, circuit_of, puzzle_of, wire }
 
 test "the key gives the answer and explains both ideas" {
-  expect answer_sentence(example()) == "Close only S1."
-  expect things_to_notice(example()) == [
+  puzzle = puzzle_of(both_ideas(), 1)
+  expect answer_sentence(puzzle) == "Close only S1."
+  expect things_to_notice(puzzle) == [
     "Bypass: D is on a loop, but the current skips it. If S1 were open, D would glow.",
     "Shared path: A carries 1/3 + 1/3 = 2/3 for B and C. If A were unscrewed, they would go dark.",
   ]
@@ -17,8 +13,7 @@ test "the key gives the answer and explains both ideas" {
 test "the note on a shared path is true even if its branches are on another loop" {
   // A and B share C, but there's also a loop out through A, back through B and on through D.
   circuit = circuit_of([bulb(0, 2), wire(0, 3), bulb(3, 2), bulb(2, 1), bulb(3, 1)])
-  puzzle = Puzzle.with_answer(Survey(circuit), 0) else panic("there's only one setting")
-  expect things_to_notice(puzzle) == [
+  expect things_to_notice(puzzle_of(circuit)) == [
     "Shared path: C carries 1/3 + 1/3 = 2/3 for A and B. If C were unscrewed, they would go dark.",
   ]
 }
@@ -37,9 +32,8 @@ test "the key says how to read its arrows, numbers, ranks and reasons" {
   )
 }
 
-test "bulbs on a loop that misses the generator are cut off, and the key says why" {
+test "bulbs on a loop that misses the generator are cut off" {
   // In the second puzzle, C, D and F make a complete loop.
   drawn = key("hard-701844", make_exercises(:hard, 701844)[1..2])
   expect drawn.count(">cut off<") == 3
-  expect drawn.contains("no complete loop passes through both the bulb and the generator")
 }

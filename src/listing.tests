@@ -1,10 +1,8 @@
-import ./puzzle { Survey }
-import ./samples { bulb, circuit_of, switch }
+import ./samples { bulb, circuit_of, puzzle_of, switch }
 
 test "every setting has a row, with its currents or its short circuit" {
   circuit = circuit_of([bulb(0, 2), bulb(2, 1), switch(0, 2, 1), switch(1, 0, 2)])
-  puzzle = Puzzle.with_answer(Survey(circuit), 1) else panic("only S1 lights A alone")
-  expect settings_table(puzzle).lines() == [
+  expect settings_table(puzzle_of(circuit, 1)).lines() == [
     "S1      S2      A       B",
     "open    open    1/2     1/2",
     "closed  open    1       0       <- answer",

@@ -1,5 +1,6 @@
 import ./answers { read_class }
 import ./diagram { diagram }
+import ./svg
 
 // Returns the card for one of a row's puzzles, which are counted from 1.
 fn card_of(row: Str, number: Int) -> Text {
@@ -9,8 +10,7 @@ fn card_of(row: Str, number: Int) -> Text {
 // Returns the words in a card's panel.
 fn panel_words(drawn: Str) -> Text {
   panel = drawn.cut_text("<text class='heading'").1 else panic("the card has no heading")
-  texts = panel.lines().filter_map(line => line.strip_suffix("</text>"))
-  texts.filter_map(line => line.cut('>').1).join(" ")
+  svg.words_in(panel)
 }
 
 test "each pupil has a page with their name, their sheet and their score" {

@@ -1,9 +1,8 @@
 import ./samples { both_ideas, bridge, bulb, circuit_of, switch }
+import ./svg
 
 fn cells(survey: Survey, setting: Setting, bulb: Size) -> Text {
-  row = ranking_row(survey, setting, bulb, Spot { x: 0, y: 0 })
-  texts = row.text().lines().filter_map(line => line.strip_suffix("</text>"))
-  texts.filter_map(line => line.cut('>').1).join(" ")
+  svg.words_in(ranking_row(survey, setting, bulb, Spot { x: 0, y: 0 }).text())
 }
 
 test "a row has a bulb's rank, current and brightness, or why it's dark" {

@@ -1,5 +1,6 @@
-// Small circuits that the tests share. Node 0 is the plus terminal, and node 1 is the minus.
-import ./circuit { Circuit, Part }
+// The tests' small circuits and puzzles. Node 0 is the plus terminal, and node 1 is the minus.
+import ./circuit { Circuit, Part, Setting }
+import ./puzzle { Puzzle, Survey }
 
 pub fn wire(from: Size, to: Size) -> Part { Part { from, to, kind: :wire } }
 pub fn bulb(from: Size, to: Size) -> Part { Part { from, to, kind: :bulb } }
@@ -12,6 +13,11 @@ pub fn circuit_of(parts: [Part]) -> Circuit {
   last_node = parts.map(part => max(part.from, part.to)).max() else 0
   switch_count = parts.count(part => part.kind is :switch(_))
   Circuit { node_count: max(last_node + 1, 2), switch_count, parts }
+}
+
+// The puzzle that asks for the bulbs that this setting lights.
+pub fn puzzle_of(circuit: Circuit, answer: Setting = 0) -> Puzzle {
+  Puzzle.with_answer(Survey(circuit), answer) else panic("that setting is a short, or has a rival")
 }
 
 // Two bulbs in series, with a switch across the second.
