@@ -9,6 +9,14 @@ fn saved(name: Str) -> Text {
   "out/{name}-sheet.svg\nout/{name}-key.svg\nout/{name}-currents.txt\n"
 }
 
+// Marks these rows, checks that it succeeds with no errors, and returns what's printed.
+fn marks_of(rows: Str, folder: Str = "out", file: Str = "answers.csv") -> Text {
+  write_file(file, rows)
+  result = run_command("{folder} --mark {file}")
+  expect result.exit_code == 0 and result.stderr == ""
+  result.stdout
+}
+
 test "each sheet is saved under its level and its number" with scenarios {
   with_tool(() => {
     expect run_command("out --seed 7") == CommandResult { stdout: saved("mixed-7") }
@@ -133,8 +141,8 @@ test "a sheet's hints are printed after its paths, and it's marked like any othe
     expect run_command("out --seed 6") == CommandResult { stdout: saved("mixed-6") }
     expect run_command("out --seed 6 --hints") == CommandResult { stdout: saved("mixed-6") + hints }
 
-    write_file("answers.csv", "Ann,mixed-6,S1 S3,S2 S3 S4,S2 S4\n")
-    stdout = """
+    rows = "Ann,mixed-6,S1 S3,S2 S3 S4,S2 S4\n"
+    expect marks_of(rows) == """
       Ann (mixed-6): 2/3
         1. right
         2. right
@@ -143,7 +151,6 @@ test "a sheet's hints are printed after its paths, and it's marked like any othe
       out/marks.html
 
       """
-    expect run_command("out --mark answers.csv") == CommandResult { stdout }
   })
 }
 
@@ -196,8 +203,8 @@ test "a sheet that can't be saved whole has no hints printed" with scenarios {
 
 test "a pupil's answers are marked, and the marks are saved" with scenarios {
   with_tool(() => {
-    write_file("answers.csv", "Ann,mixed-7,S1 C D,S2 S4,\n")
-    stdout = """
+    rows = "Ann,mixed-7,S1 C D,S2 S4,\n"
+    expect marks_of(rows) == """
       Ann (mixed-7): 1/3
         1. right, extra right
         2. wrong: B glows
@@ -206,23 +213,19 @@ test "a pupil's answers are marked, and the marks are saved" with scenarios {
       out/marks.html
 
       """
-    expect run_command("out --mark answers.csv") == CommandResult { stdout }
     expect read_file("out/marks.html")?.count("<section>") == some(1)
   })
 }
 
 test "the extra is marked only for a right answer, and rows may share a name" with scenarios {
   with_tool(() => {
-    write_file(
-      "answers.csv",
-      """
-        Ann,mixed-7,S1 C,S1 S2 S4 A,S1 S3 S4 A E
-        Ben,mixed-7,S1,S4 S2 S1 A E,S1 S3 S4 E A A S1
-        Ann,mixed-7,C D,S1 S2 S3 S4 A,S1 S2 S3 S4 S5
+    rows = """
+      Ann,mixed-7,S1 C,S1 S2 S4 A,S1 S3 S4 A E
+      Ben,mixed-7,S1,S4 S2 S1 A E,S1 S3 S4 E A A S1
+      Ann,mixed-7,C D,S1 S2 S3 S4 A,S1 S2 S3 S4 S5
 
-        """,
-    )
-    stdout = """
+      """
+    expect marks_of(rows) == """
       Ann (mixed-7): 3/3
         1. right, extra wrong
         2. right, extra right
@@ -239,24 +242,20 @@ test "the extra is marked only for a right answer, and rows may share a name" wi
       out/marks.html
 
       """
-    expect run_command("out --mark answers.csv") == CommandResult { stdout }
     expect read_file("out/marks.html")?.count("<section>") == some(3)
   })
 }
 
 test "a wrong answer is a short, or lists its bulbs in letter order" with scenarios {
   with_tool(() => {
-    write_file(
-      "answers.csv",
-      """
-        Cy,medium-34,,S2 S4 A,
-        Dee,medium-34,,S1 S4,
-        Ed,hard-15,S1 S4 S5,,
-        Flo,hard-4,S1 S3,,
+    rows = """
+      Cy,medium-34,,S2 S4 A,
+      Dee,medium-34,,S1 S4,
+      Ed,hard-15,S1 S4 S5,,
+      Flo,hard-4,S1 S3,,
 
-        """,
-    )
-    stdout = """
+      """
+    expect marks_of(rows) == """
       Cy (medium-34): 0/3
         1. not tried
         2. wrong: short circuit
@@ -277,18 +276,14 @@ test "a wrong answer is a short, or lists its bulbs in letter order" with scenar
       out/marks.html
 
       """
-    expect run_command("out --mark answers.csv") == CommandResult { stdout }
     expect read_file("out/marks.html")?.count("<section>") == some(4)
   })
 }
 
 test "a file is read as a spreadsheet saves it" with scenarios {
   with_tool(() => {
-    write_file(
-      "7b/answers.csv",
-      "\u{feff}\"Okafor, Zoë <7B>\", MIXED-7 , s1  d c ,s4,S1 s3\r\n,,,,\r\n\r\n\"Jo \"\"JJ\"\" Li\",easy-37,S1 S2,,\r\n",
-    )
-    stdout = """
+    rows = "\u{feff}\"Okafor, Zoë <7B>\", MIXED-7 , s1  d c ,s4,S1 s3\r\n,,,,\r\n\r\n\"Jo \"\"JJ\"\" Li\",easy-37,S1 S2,,\r\n"
+    expect marks_of(rows, folder: "marked/7b", file: "7b/answers.csv") == """
       Okafor, Zoë <7B> (mixed-7): 1/3
         1. right, extra right
         2. wrong: B glows, D cut off
@@ -301,17 +296,8 @@ test "a file is read as a spreadsheet saves it" with scenarios {
       marked/7b/marks.html
 
       """
-    expect run_command("marked/7b --mark 7b/answers.csv") == CommandResult { stdout }
     expect read_file("marked/7b/marks.html")?.count("<section>") == some(2)
   })
-}
-
-// Marks these rows, and returns what's printed.
-fn marks_of(rows: Str) -> Text {
-  write_file("answers.csv", rows)
-  result = run_command("out --mark answers.csv")
-  expect result.exit_code == 0 and result.stderr == ""
-  result.stdout
 }
 
 test "a loop that misses the generator leaves a bulb cut off" with scenarios {
