@@ -64,6 +64,28 @@ test "--hints goes with --level, --seed and --sheets" with scenarios {
   })
 }
 
+test "the sheets with the largest numbers have their hints" with scenarios {
+  with_tool(() => {
+    stdout = """
+      out/easy-9223372036854775806-sheet.svg
+      out/easy-9223372036854775806-key.svg
+      out/easy-9223372036854775806-currents.txt
+        1. Hint: close 2 of the 3 switches, including S1.
+        2. Hint: close 2 of the 3 switches, including S1.
+        3. Hint: close 2 of the 3 switches, including S1.
+      out/easy-9223372036854775807-sheet.svg
+      out/easy-9223372036854775807-key.svg
+      out/easy-9223372036854775807-currents.txt
+        1. Hint: close 2 of the 3 switches, including S1.
+        2. Hint: close 1 of the 3 switches.
+        3. Hint: close 2 of the 3 switches, including S2.
+
+      """
+    expect run_command("out --level easy --seed 9223372036854775806 --sheets 2 --hints --hints")
+      == CommandResult { stdout }
+  })
+}
+
 test "--hints given twice is the same as once" with scenarios {
   with_tool(() => {
     hints = """
@@ -87,9 +109,13 @@ test "--mark with --hints is refused by that name, whatever else is given" with 
 
 test "a sheet that can't be saved whole has no hints printed" with scenarios {
   with_tool(() => {
-    write_file("out/mixed-6-currents.txt/in-the-way", "")
+    (file, stdout) = each(
+      ("mixed-6-key.svg", "out/mixed-6-sheet.svg\n"),
+      ("mixed-6-currents.txt", "out/mixed-6-sheet.svg\nout/mixed-6-key.svg\n"),
+    )
+    write_file("out/{file}/in-the-way", "")
     result = run_command("out --seed 6 --hints")
-    expect result.exit_code == 1
-    expect result.stdout == "out/mixed-6-sheet.svg\nout/mixed-6-key.svg\n"
+    expect result.exit_code == 1 and result.stderr.contains(file)
+    expect result.stdout == stdout
   })
 }

@@ -81,6 +81,34 @@ test "a wrong answer is a short, or lists its bulbs in letter order" with scenar
   })
 }
 
+test "a class with several sheets has one line of totals" with scenarios {
+  with_tool(() => {
+    rows = """
+      Ann,medium-34,S1 S2 S4,S2 S4,
+      Ben,hard-15,S1 S4 S5,S1,S1 S2 S3 S4 S5
+      Cy,medium-34,S1 S2 S3 S4,S2 S4,S1 S4 A B C D E
+
+      """
+    expect marks_of(rows) == """
+      Ann (medium-34): 1/3
+        1. right
+        2. wrong: short circuit
+        3. not tried
+      Ben (hard-15): 0/3
+        1. wrong: B glows, C balanced, E balanced
+        2. wrong: B bypassed, C bypassed, D bypassed
+        3. wrong: B bypassed, C bypassed, D bypassed
+      Cy (medium-34): 1/3
+        1. wrong: E bypassed
+        2. wrong: short circuit
+        3. right, extra wrong
+      Class: right 2, not tried 1, short circuit 2, glows 1, cut off 0, bypassed 3, balanced 1
+      out/marks.html
+
+      """
+  })
+}
+
 test "a loop that misses the generator leaves a bulb cut off" with scenarios {
   with_tool(() => {
     rows = "Ann,easy-5,S1,,\n"
@@ -179,6 +207,40 @@ test "a file is read as a spreadsheet saves it" with scenarios {
 
       """
     expect read_file("marked/7b/marks.html")?.count("<section>") == some(2)
+  })
+}
+
+test "a file may be typed loosely, and a sheet is printed under its usual name" with scenarios {
+  with_tool(() => {
+    rows = "\"Jo\nLi\", \"Hard-007\" ,S3 S4 S5,, \"S2 S1\"\r , ,\rAl,hard-7,,S1 S2,"
+    expect marks_of(rows) == """
+      Jo Li (hard-7): 1/3
+        1. right
+        2. not tried
+        3. wrong: B cut off, F glows
+      Al (hard-7): 1/3
+        1. not tried
+        2. right
+        3. not tried
+      Class: right 2, not tried 3, short circuit 0, glows 1, cut off 1, bypassed 0, balanced 0
+      out/marks.html
+
+      """
+  })
+}
+
+test "the sheet with the largest number can be marked" with scenarios {
+  with_tool(() => {
+    rows = "Dee,easy-9223372036854775807,S1 S2,S1,S2 S3\n"
+    expect marks_of(rows) == """
+      Dee (easy-9223372036854775807): 3/3
+        1. right
+        2. right
+        3. right
+      Class: right 3, not tried 0, short circuit 0, glows 0, cut off 0, bypassed 0, balanced 0
+      out/marks.html
+
+      """
   })
 }
 

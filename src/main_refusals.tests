@@ -17,6 +17,13 @@ test "a wrong command line exits with 2" with scenarios {
   })
 }
 
+test "--sheets is refused by name if it counts past the largest seed" with scenarios {
+  with_tool(() => {
+    result = run_command("out --seed 9223372036854775807 --sheets 2")
+    expect result.exit_code == 2 and result.stdout == "" and result.stderr.contains("--sheets")
+  })
+}
+
 test "an option that's given twice is refused by name, even with the same value" with scenarios {
   with_tool(() => {
     write_file("7a.csv", "Ann,mixed-7,S1,,\n")
@@ -55,7 +62,9 @@ test "each bad row is reported on a line of its own, and nothing is marked" with
 
       """
     expect refusal_of("Ann,\"mixed\n7\",,,").lines().size == 1
-    expect refusal_of(",,,,\r\n") == "bulbs: answers.csv: there are no pupils\n"
+    expect refusal_of("Ann,mixed-7,S1,,\n\"Ben,mixed-7,S1,,\nCy,mixed-7,S1,,\n")
+      == "bulbs: answers.csv: line 2: a quote isn't closed\n"
+    expect refusal_of(each(",,,,\r\n", ",,,,\n\n")) == "bulbs: answers.csv: there are no pupils\n"
   })
 }
 
