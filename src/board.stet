@@ -8,7 +8,7 @@ import ./circuit { Circuit, Kind, Part, SwitchCount }
 pub data Point { column: Int, row: Int }
 
 // Each node is at a point of the grid, and each part runs one step to the right or one step down.
-pub data Board { circuit: Circuit, points: List<Point>, width: Int, height: Int }
+pub data Board { circuit: Circuit, points: List<Point> }
 
 pub data Plan { width: Int, height: Int, rooms: Int, bulbs: Size, switches: SwitchCount }
 
@@ -35,7 +35,7 @@ pub fn random_board(plan: Plan, edit rng: random.Rng) -> Board? {
   }
 
   circuit = Circuit { node_count: points.size, switch_count, parts }
-  Board { circuit, points, width: plan.width, height: plan.height }
+  Board { circuit, points }
 }
 
 fn node_at(edit points: List<Point>, point: Point) -> Size {

@@ -1,4 +1,5 @@
-// Draws a puzzle's wiring, either unsolved or with a setting's current flowing.
+// Draws a puzzle's wiring, either unsolved or with what a setting does: where its current flows,
+// the rings that it crosses, or the path of its short circuit.
 import markup
 import ./circuit { Circuit, Setting, is_closed, minus, plus }
 import ./flow { Flow }

@@ -1,4 +1,5 @@
-// The teacher's table of every bulb's current in every setting, for marking wrong answers.
+// The teacher's table of every bulb's current in every setting, and of the settings that short the
+// generator.
 import ./labels { bulb_label, position_label, switch_label }
 import ./maker { Exercise }
 import ./puzzle { Puzzle }

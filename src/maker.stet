@@ -1,7 +1,7 @@
 // Draws boards until it finds good puzzles, and picks three for a sheet.
 import random
 import ./board { Board, Plan, Point, random_board }
-import ./circuit { Setting, is_closed }
+import ./circuit { Setting, is_closed, minus, plus }
 import ./ideas
 import ./puzzle { Puzzle, Survey }
 import ./scenes { Scene }
@@ -120,7 +120,7 @@ fn has_idle_wiring(board: Board) -> Bool {
   // Without loops, each wire joins two islands into one.
   has_loop = parts.count(part => part.kind is :wire) != island.size - Set.of(island).size
   has_loop
-    or island[0] == island[1]
+    or island[plus] == island[minus]
     or parts.any(part => part.kind is not :wire and island[part.from] == island[part.to])
 }
 

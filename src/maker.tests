@@ -3,9 +3,7 @@ import ./samples { bulb, circuit_of, switch, wire }
 
 fn survey_of(parts: [Part]) -> Survey { Survey(circuit_of(parts)) }
 
-fn board_of(parts: [Part]) -> Board {
-  Board { circuit: circuit_of(parts), points: [], width: 0, height: 0 }
-}
+fn board_of(parts: [Part]) -> Board { Board { circuit: circuit_of(parts), points: [] } }
 
 test "every sheet has three different puzzles, and teaches both lessons" {
   made = make_exercises(each(Difficulty.all), each(0..5))

@@ -1,5 +1,5 @@
 // A circuit that's been solved for every setting, and the goals that exactly one setting meets.
-import ./circuit { Circuit, Setting, closed_among, is_closed }
+import ./circuit { Circuit, Setting, closed_among, is_closed, minus, plus }
 import ./flow { Flow, is_solution }
 import ./solver
 
@@ -43,7 +43,7 @@ pub type Puzzle {
 }
   claim @answer < @survey.flows.size
   // The answer never shorts the generator.
-  claim @survey.flows[@answer].volts[0] > @survey.flows[@answer].volts[1]
+  claim @survey.flows[@answer].volts[plus] > @survey.flows[@answer].volts[minus]
   // The answer meets the goal, and no other setting does, not even one that shorts the generator.
   claim every setting in 0..@survey.flows.size {
     shows(@survey.circuit, @survey.flows[setting], @goal) == (setting == @answer)
