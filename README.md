@@ -117,14 +117,14 @@ don't show that a run finishes. [NOTES.md](NOTES.md) defines the words, and has 
 - **Goals.** Every goal has a bypassed bulb or a shared path, and every sheet has both. At least two
   bulbs glow and one is dark, and the answer is neither all open nor all closed.
 - **Currents.** The circuit laws allow just one current for each bulb, so any correct working agrees
-  with the program's. The same goes for wires and closed switches, except in a short or on a ring. No bulb
-  glows in a short. The fractions are exact, bulbs are ranked by the power that they take, and a dark
-  bulb's reason follows from the wiring.
+  with the program's. The same goes for wires and closed switches, except in a short or on a ring. No
+  bulb glows in a short. The fractions are exact, bulbs are ranked by the power that they take, and a
+  dark bulb's reason follows from the wiring.
 - **Rings.** Only rings are picked for dashing, and none if nothing flows.
 - **Hints.** A hint's numbers and its switch are true of the key's setting. At least one other setting
   fits it too, though that may be a short.
-- **Marks.** Each answer gets the verdict in the table above, and the score counts the right ones.
-  Marks are saved only if the file of answers was accepted, and printed only once they're saved.
+- **Marks.** Once it's been read, an answer is judged as the table above says, and the score counts
+  the right ones. Marks are saved only if the file was accepted, and printed only once they're saved.
 
 ## What's checked on every call
 The solver's method isn't proved. Its currents for each setting are checked against the circuit laws,
@@ -132,9 +132,9 @@ by a check that is proved, and each circuit is checked to be well formed. The pr
 checks, and the program stops if one fails.
 
 ## What's only tested
-- **The search.** Tests check that it finds puzzles, that their circuits follow NOTES.md, that it
-  overlooks no better goal, and that a level and a number always give the same sheet. Whether a pupil has to
-  notice a goal's idea to solve it is a judgment.
+- **The search.** Tests check that it finds puzzles, that their circuits follow NOTES.md, and that no
+  answer has a ring. They also check that it overlooks no better goal, and that a level and a number
+  always give the same sheet. Whether a pupil has to notice a goal's idea to solve it is a judgment.
 - **All that's drawn, worded or printed.** Scripts read circuits back from the saved pictures, and solve
   them by another method. They then check the sheets, keys, tables, hints, marks and class's totals,
   what the pages say that their words mean, and that current crosses each dashed ring.
